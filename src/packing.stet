@@ -1,0 +1,102 @@
+// Packs names into batches that Linux will accept as a command's arguments. The sizes here are
+// those of execve(2), "Limits on size of arguments and environment".
+import ./names { Name }
+
+// The names at the positions `start..end` of the input.
+pub data Batch { start: Size, end: Size } where start < end
+
+pub fn Batch.size(self) -> Size { @end - @start }
+
+pub fn Batch.has(self, position: Int) -> Bool { @start <= position < @end }
+
+pub type NameCount = Int where it >= 1
+
+// What one batch may hold. `bytes` is compared with the sum of its names' costs.
+pub data Room { bytes: Int, names: NameCount? = none }
+
+// The kernel allows one argument 32 pages, including its NUL.
+const max_name_bytes = 32 * 4096 - 1
+
+// The kernel also copies the program's path, and for a script its path again and its #! line. POSIX
+// has xargs leave 2,048 bytes more, so that a wrapper can add a variable and pass the names on.
+const headroom = 2 * 4096 + 256 + 2048
+
+// What an argument or a variable takes of the limit: its bytes, a NUL and a pointer.
+pub fn cost(word: [u8]) -> Int { word.size + 1 + 8 }
+
+// The most that arguments and variables may cost together, given the soft limit on the stack.
+fn system_limit(stack_bytes: Int) -> Int { (stack_bytes / 4).clamp(128 << 10, 6 << 20) }
+
+// Returns the bytes that are left for names, beside the command's own words and its variables,
+// which are written as NAME=VALUE. It's negative if those are too large by themselves.
+pub fn bytes_for_names(stack_bytes: Int, words_and_variables: [List<u8>]) -> Int {
+  system_limit(stack_bytes) - headroom - words_and_variables.sum(word => cost(word))
+}
+
+// Whether a batch could hold this name, if it held no other.
+pub fn Room.can_hold(self, name: [u8]) -> Bool {
+  claim result == (name.size < 131_072 and name.size + 9 <= @bytes)
+
+  name.size <= max_name_bytes and cost(name) <= @bytes
+}
+
+spec fn total_cost(names: [Name]) -> Int { names.sum(name => name.size + 9) }
+
+spec fn fits(batch: Batch, names: [Name], room: Room) -> Bool {
+  batch.end <= names.size
+    and total_cost(names[batch.start..batch.end]) <= room.bytes
+    and (if room.names is some(most) { batch.size() <= most } else { true })
+}
+
+// How many of the batches have the name at this position.
+pub spec fn holders(batches: [Batch], position: Int) -> Int {
+  batches.count(batch => batch.start <= position < batch.end)
+}
+
+// Fills each batch as far as it can, in the order of the input. A name that no batch could hold is
+// left out.
+pub fn pack(names: [Name], room: Room) -> List<Batch> {
+  claim every batch in result { fits(batch, names, room) }
+  claim every position, name in names {
+    holders(result, position) == if room.can_hold(name) { 1 } else { 0 }
+  }
+
+  var batches = List<Batch>(), start: Size = 0
+  while start < names.size {
+    invariant every batch in batches { fits(batch, names, room) and batch.end <= start }
+    invariant every position, name in names {
+      holders(batches, position) == if position < start and room.can_hold(name) { 1 } else { 0 }
+    }
+
+    if room.can_hold(names[start]) {
+      batch = fullest_batch(names, start, room)
+      batches.push(batch)
+      start = batch.end
+    } else {
+      start += 1
+    }
+  }
+
+  batches
+}
+
+fn fullest_batch(names: [Name], start: Size, room: Room) -> Batch {
+  require start < names.size and room.can_hold(names[start])
+  claim result.start == start and fits(result, names, room)
+  claim every position in result.start..result.end { room.can_hold(names[position]) }
+
+  var end: Size = start + 1, bytes_left = room.bytes - cost(names[start])
+  while end < names.size {
+    invariant start < end <= names.size
+    invariant 0 <= bytes_left == room.bytes - total_cost(names[start..end])
+    invariant if room.names is some(most) { end - start <= most }
+    invariant every position in start..end { room.can_hold(names[position]) }
+
+    is_full = room.names is some(most) and end - start == most
+    if is_full or not room.can_hold(names[end]) or cost(names[end]) > bytes_left { break }
+    bytes_left -= cost(names[end])
+    end += 1
+  }
+
+  Batch { start, end }
+}
