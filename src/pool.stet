@@ -1,0 +1,56 @@
+// Runs the user's command on several lists of names at once, and keeps each run's output apart.
+import children { Children }
+import exec
+import system
+import ./names { Name }
+
+pub type JobCount = Int where it >= 1
+
+// The command that gets the names after its own arguments, and how many copies may run at once.
+pub data Checker { program: Text, arguments: List<Text>, jobs: JobCount }
+
+pub data Output { stdout: List<u8> = [], stderr: List<u8> = [] }
+
+pub data Ended<K> { key: K, status: exec.ExitStatus, output: Output }
+
+// Each run has a key of the caller's, which no other that's still running may share.
+pub type Pool<K: Key> { checker: Checker, children: Children<K>, outputs: Map<K, Output> }
+
+pub fn Pool.new<K: Key + Copy>(checker: Checker) -> Pool<K> {
+  Pool { checker, children: Children<K>.new(max_queued_bytes: 0), outputs: Map() }
+}
+
+pub fn Pool.has_room<K: Key>(self) -> Bool { @outputs.size < @checker.jobs }
+
+// If the command can't be started, `next_ended` says so.
+pub fn Pool.start<K: Key + Copy>(edit self, key: K, names: [Name]) {
+  from key
+
+  arguments = @checker.arguments + names.map(name => system.decode_file_name(name))
+  options = exec.Start { input: :discard, output: :pipe, error: :pipe, group: :new_group }
+  started = exec.start(exec.any_program(@checker.program, arguments), options)
+  if not @children.add(key, started) { panic("two runs have the same key") }
+  @outputs[key] = Output {}
+}
+
+// Waits for a run to end. Returns none if nothing is running.
+pub fn Pool.next_ended<K: Key + Copy>(edit self) -> Ended<K>? {
+  while not @children.is_empty() {
+    match @children.next() {
+      some(:output(key, bytes)) => @output_of(key).stdout.extend(bytes)
+      some(:error(key, bytes)) => @output_of(key).stderr.extend(bytes)
+      some(:exited(key, result)) => {
+        output = @outputs.swap_remove(key) else panic("each run has an output")
+        return Ended { key, status: result.status, output }
+      }
+      some(:writable(_)) => panic("nothing is sent to a run")
+      none => @children.wait()
+    }
+  }
+
+  none
+}
+
+fn Pool.output_of<K: Key>(self, key: K) -> edit Output {
+  @outputs.get(key) else panic("each run has an output")
+}
