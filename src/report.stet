@@ -39,9 +39,7 @@ fn loose_ends(names: [Name], room: Room, splitter: Splitter) -> List<LooseEnd> {
   var ends = splitter.waiting.map(batch => LooseEnd { batch, reason: :still_to_run })
   for run in splitter.runs {
     if run.outcome is :unknown { ends.push(LooseEnd { batch: run.batch, reason: :no_result }) }
-    if run.outcome is :failed and not run.was_split and run.batch.size() > 1 {
-      ends.push(LooseEnd { batch: run.batch, reason: :not_split })
-    }
+    if run.is_unsplit_failure() { ends.push(LooseEnd { batch: run.batch, reason: :not_split }) }
   }
 
   for start, name in names {
@@ -87,7 +85,8 @@ pub fn joint_failure(names: [Name], batch: Batch) -> Text {
 }
 
 pub fn totals(verdicts: [Verdict], run_count: Int) -> Text {
-  counts = Verdict.all.map(verdict => "{list_of(verdicts, verdict).size} {verdict.name}")
+  counts =
+    Verdict.all.map(verdict => "{list_of(verdicts, verdict).size.with_commas()} {verdict.name}")
   name_count = verdicts.size.with_noun("name", "names")
   "{name_count} in {run_count.with_noun("run", "runs")}: {counts.join(", ")}"
 }

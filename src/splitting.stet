@@ -6,6 +6,11 @@ pub type Outcome = passed | failed | unknown
 
 pub data Run { batch: Batch, outcome: Outcome, was_split: Bool }
 
+// Whether several names failed together, and nothing more was found out about them.
+pub fn Run.is_unsplit_failure(self) -> Bool {
+  @outcome is :failed and not @was_split and @batch.size() > 1
+}
+
 pub fn halves(batch: Batch) -> (Batch, Batch) {
   require batch.size() >= 2
   claim result.0.start == batch.start and result.0.end == result.1.start

@@ -1,0 +1,97 @@
+// Carries out the runs that the search asks for, and passes their output on.
+import exec
+import io
+import system
+import unix
+import ./names { Name }
+import ./packing { Batch }
+import ./pool { Checker, Output, Pool }
+import ./report
+import ./splitting { Outcome, Splitter }
+
+// `troubles` are failures of this program's own, such as lost output. After one, no new run starts,
+// but those under way may finish, since the command may not be safe to interrupt.
+pub type Session {
+  checker: Checker,
+  pub readonly run_count: Size = 0,
+  pub readonly troubles: List<Text> = [],
+}
+
+pub fn Session.new(checker: Checker) -> Session { Session { checker } }
+
+// Runs batches until the splitter has no more.
+pub fn Session.split(edit self, names: [Name], edit splitter: Splitter) {
+  var pool = Pool<Batch>.new(@checker)
+  loop {
+    while @may_start() and pool.has_room() and splitter.next() is some(batch) {
+      pool.start(batch, names[batch.start..batch.end])
+    }
+
+    ended = pool.next_ended() else return
+    batch = ended.key
+    outcome = @note_end(ended.status)
+    was_split = splitter.finish(batch, outcome)
+    if outcome is :passed {
+      @pass_on(ended.output)
+    } else if outcome is :failed and not was_split {
+      show_failure(report.described(names[batch.start..batch.end]), ended.status, ended.output)
+    }
+  }
+}
+
+fn Session.may_start(self) -> Bool { @troubles.is_empty() }
+
+// Only the command's own ending says anything about the names that it was given.
+fn outcome_of(status: exec.ExitStatus) -> Outcome {
+  claim (result is :passed) == (status is :exited(0))
+  claim if result is :failed { status is :exited(_) | :killed(_) }
+
+  match status {
+    :exited(0) => :passed
+    :exited(_) | :killed(_) => :failed
+    :not_runnable | :failed(_) | :needs_terminal | :canceled | :timed_out | :too_large => :unknown
+  }
+}
+
+fn in_words(status: exec.ExitStatus) -> Text {
+  match status {
+    :exited(code) => "exit code {code}"
+    :killed(signal) => "killed by signal {signal}"
+    :not_runnable => "it's neither a binary nor a script with a #! line"
+    :failed(cause) => "{cause}"
+    :needs_terminal => "it tried to use the terminal"
+    :canceled => "it was interrupted"
+    :timed_out | :too_large => panic("no limit is set on a run's time or output")
+  }
+}
+
+fn Session.note_end(edit self, status: exec.ExitStatus) -> Outcome {
+  outcome = outcome_of(status)
+  if status is not :not_runnable | :failed(_) { @run_count += 1 }
+  if outcome is :unknown {
+    program = report.quoted(system.raw_name_bytes(@checker.program))
+    @troubles.push_unique("can't run {program}: {in_words(status)}")
+  }
+
+  outcome
+}
+
+fn Session.pass_on(edit self, output: Output) {
+  io.write_stdout(output.stdout) catch e { @troubles.push_unique("output was lost: {e}") }
+  write_diagnostics(output.stderr)
+}
+
+// All that a failed run wrote goes to standard error, since a checker may explain itself on either.
+fn show_failure(subject: Str, status: exec.ExitStatus, output: Output) {
+  io.print_error("culprit: {subject}: {in_words(status)}")
+  write_diagnostics(output.stdout)
+  write_diagnostics(output.stderr)
+}
+
+// Ends an unfinished line, so that the next message starts its own. If standard error can't be
+// written, there's nowhere to say so.
+fn write_diagnostics(bytes: [u8]) {
+  last = bytes.last() else return
+  _ = unix.Stderr.write(bytes)
+  if last != '\n' { _ = unix.Stderr.write("\n") }
+}
