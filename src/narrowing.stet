@@ -1,0 +1,113 @@
+// Finds which names fail together, in a batch that failed although both of its halves passed.
+//
+// The batch is run again, in case the failure was chance. Then pieces of it are left out in turn,
+// each half the size of the last, and stay out if the rest still fails. The names that remain are a
+// combination. All the others then start over, since they may hold another.
+import ./packing { Batch }
+
+// The piece of the suspects that the next run leaves out.
+data Piece { start: Size, width: Size } where width >= 1
+
+type Stage = checking | shrinking(Piece) | done
+
+// `suspects` and the rest hold positions of names. `failures` has the runs that failed, for proofs.
+pub type Narrowing {
+  pub readonly batch: Batch,
+  stage: Stage = :checking,
+  suspects: List<Size>,
+  set_aside: List<Size> = [],
+  pub readonly combinations: List<List<Size>> = [],
+  failures: ProofOnly<List<List<Size>>> = proof_only([]),
+}
+  // A combination is exactly the names of a run that failed, and never just one name.
+  claim every combination in @combinations { combination.size >= 2 and @failures.has(combination) }
+  claim if @stage is :shrinking(_) { @suspects.size >= 2 and @failures.has(@suspects) }
+  claim if @stage is :shrinking(piece) { can_leave_out(piece, @suspects.size) }
+  claim if @stage is :checking { @suspects.size >= 2 }
+
+pub fn Narrowing.new(batch: Batch) -> Narrowing {
+  require batch.size() >= 2
+
+  Narrowing { batch, suspects: List.filled_by(batch.size(), index => Size(batch.start + index)) }
+}
+
+// Returns the names to run next, or none if there's no more to find out.
+pub fn Narrowing.next_run(self) -> List<Size>? {
+  match @stage {
+    :checking => copy @suspects
+    :shrinking(piece) => @suspects[..piece.start] + @suspects[piece.end(@suspects.size)..]
+    :done => none
+  }
+}
+
+// Records how the names from `next_run` did.
+pub fn Narrowing.record(edit self, has_failed: Bool) {
+  require @stage is not :done
+  claim if (old self).next_run() is some(tried) {
+    @failures == if has_failed { old @failures + [tried] } else { old @failures }
+  }
+
+  tried = @next_run() else panic("there's a run until it's done")
+  if has_failed { @failures = proof_only(@failures + [tried]) }
+  from_piece = match @stage {
+    :checking if has_failed => Piece { start: 0, width: @suspects.size.ceil_div(4) }
+    :checking | :done => {
+      @stage = :done
+      return
+    }
+    :shrinking(piece) if has_failed => {
+      @set_aside.extend(@suspects[piece.start..piece.end(@suspects.size)])
+      @suspects = tried
+      piece
+    }
+    :shrinking(piece) => Piece { ..piece, start: piece.end(@suspects.size) }
+  }
+
+  if first_to_leave_out(from_piece, @suspects.size) is some(piece) {
+    @stage = :shrinking(piece)
+  } else {
+    @combinations.push(@suspects)
+    @suspects = @set_aside.sorted()
+    @set_aside.clear()
+    @stage = if @suspects.size >= 2 { :checking } else { :done }
+  }
+}
+
+fn Piece.end(self, count: Size) -> Size { min(@start + @width, count) }
+
+// At least two names have to stay. One name has passed already, as a part of its half.
+fn can_leave_out(piece: Piece, count: Size) -> Bool {
+  piece.start < count and count - (piece.end(count) - piece.start) >= 2
+}
+
+// Returns the first piece to try, from this one on, or none when single names have all been tried.
+fn first_to_leave_out(first: Piece, count: Size) -> Piece? {
+  claim if result is some(found) { can_leave_out(found, count) }
+
+  var piece = first
+  while not can_leave_out(piece, count) {
+    if piece.start < count {
+      piece.start = piece.end(count)
+    } else if piece.width > 1 {
+      piece = Piece { start: 0, width: piece.width.ceil_div(2) }
+    } else {
+      return none
+    }
+  }
+
+  piece
+}
+
+pub fn Narrowing.is_done(self) -> Bool { @stage is :done }
+
+// The names that aren't in a combination, but haven't been cleared either, in the input's order.
+pub fn Narrowing.undecided(self) -> List<Size> {
+  if @is_done() { [] } else { (@suspects + @set_aside).sorted() }
+}
+
+// The fewest names that are known to fail together, if the search stopped while shrinking them.
+pub fn Narrowing.partial_combination(self) -> List<Size>? {
+  claim if result is some(positions) { positions.size >= 2 and @failures.has(positions) }
+
+  if @stage is :shrinking(_) { copy @suspects } else { none }
+}
