@@ -4,6 +4,7 @@ import io
 import system
 import unix
 import ./names { Name, NulInLines, Separator }
+import ./narrower { Narrower }
 import ./packing { NameCount, Room }
 import ./pool { Checker, JobCount }
 import ./report
@@ -82,6 +83,15 @@ fn bytes_for_names(checker: Checker) -> Int {
 
 fn say(message: Str) { io.print_error("culprit: {message}") }
 
+// Says which option would have resolved more names.
+fn advice(options: Options, splitter: Splitter, narrower: Narrower) -> Str? {
+  has_unsplit = splitter.runs.any(run => run.is_unsplit_failure())
+  has_unnarrowed = narrower.budget_left == 0 and narrower.narrowings.any(one => not one.is_done())
+  if not has_unsplit and not has_unnarrowed { return none }
+  if options.repeatable { return "the budget ran out; raise --budget to go further" }
+  "if the command is safe to repeat, --repeatable splits the batches that fail"
+}
+
 fn run(options: Options) -> Ending {
   all_names = read_names(options.separator())
   checker = options.checker()
@@ -90,30 +100,23 @@ fn run(options: Options) -> Ending {
   var session = Session.new(checker)
   session.split(all_names, edit splitter)
 
-  joint_failures = verdicts.joint_failures(splitter.runs)
-  var suspects = List<Size>()
-  for batch in joint_failures {
-    for position in batch.start..batch.end { suspects.push(position) }
-  }
+  // Narrowing comes last, so that it never spends runs that could have isolated a bad name.
+  var narrower = Narrower.new(verdicts.joint_failures(splitter.runs), splitter.budget_left())
+  session.narrow(all_names, edit narrower)
 
-  judged = verdicts.judge(all_names.size, splitter.runs, suspects)
+  judged = verdicts.judge(all_names.size, splitter.runs, narrower.suspects())
   for line in report.findings(all_names, room, splitter, judged) { say(line) }
-  for batch in joint_failures { say(report.joint_failure(all_names, batch)) }
-  if splitter.runs.any(run => run.is_unsplit_failure()) {
-    say(
-      if options.repeatable {
-        "the budget ran out; raise --budget to go further"
-      } else {
-        "if the command is safe to repeat, --repeatable splits the batches that fail"
-      }
-    )
+  for narrowing in narrower.narrowings {
+    for line in report.joint_failure(all_names, narrowing) { say(line) }
   }
 
+  if advice(options, splitter, narrower) is some(line) { say(line) }
   for trouble in session.troubles { say(trouble) }
   say(report.totals(judged, session.run_count))
 
   if not session.troubles.is_empty() { return :trouble }
-  if judged.all(verdict => verdict is :passed) { :all_passed } else { :some_failed }
+  is_clean = judged.all(verdict => verdict is :passed) and narrower.narrowings.is_empty()
+  if is_clean { :all_passed } else { :some_failed }
 }
 
 fn main() -> u8 {

@@ -89,7 +89,56 @@ test "a failing batch whose halves both pass is reported as such" {
       stdout: "fine\nfine\n",
       stderr: said([
         "culprit: failed, but both halves passed: 4 names from a to d",
+        "culprit:   unresolved (not narrowed down): a b c d",
+        "culprit: the budget ran out; raise --budget to go further",
         "culprit: 4 names in 3 runs: 0 passed, 0 failed, 4 unresolved",
+      ]),
+    }
+  })
+}
+
+test "the rest of the budget finds the names that fail together, and prints no output twice" {
+  with_checker(() => {
+    reject(["a", "d"])
+    expect run_command("-r check", input: "a\nb\nc\nd\n") == CommandResult {
+      exit_code: 1,
+      stdout: "fine\nfine\n",
+      stderr: said([
+        "culprit: a d: exit code 3",
+        "no good",
+        "culprit: failed, but both halves passed: 4 names from a to d",
+        "culprit:   unresolved (fail together): a d",
+        "culprit: 4 names in 8 runs: 2 passed, 0 failed, 2 unresolved",
+      ]),
+    }
+  })
+}
+
+test "narrowing that's cut short shows how far it got" {
+  with_checker(() => {
+    reject(["a", "d"])
+    expect run_command("-r -b 5 check", input: "a\nb\nc\nd\n").stderr == said([
+      "culprit: a c d: exit code 3",
+      "no good",
+      "culprit: failed, but both halves passed: 4 names from a to d",
+      "culprit:   unresolved (not narrowed down): a b c d",
+      "culprit:   of those, these fail together: a c d",
+      "culprit: the budget ran out; raise --budget to go further",
+      "culprit: 4 names in 6 runs: 0 passed, 0 failed, 4 unresolved",
+    ])
+  })
+}
+
+test "a batch that fails only once is reported, and blames no name" {
+  with_checker(() => {
+    Exec.register_once("check", Script { code: 1 })
+    expect run_command("-r check", input: "a\nb\n") == CommandResult {
+      exit_code: 1,
+      stdout: "fine\nfine\n",
+      stderr: said([
+        "culprit: failed, but both halves passed: 2 names from a to b",
+        "culprit:   it passed when it was run again",
+        "culprit: 2 names in 4 runs: 2 passed, 0 failed, 0 unresolved",
       ]),
     }
   })

@@ -3,6 +3,7 @@ import codec
 import shlex
 import system
 import ./names { Name }
+import ./narrowing { Narrowing }
 import ./packing { Batch, Room }
 import ./splitting { Splitter }
 import ./verdicts { Verdict, list_of }
@@ -23,6 +24,17 @@ pub fn described(names: [Name]) -> Text {
 
   if names.size == 1 { return quoted(names[0]) }
   "{names.size} names from {quoted(names[0])} to {quoted(names[names.size - 1])}"
+}
+
+pub fn listed(names: [Name], positions: [Size]) -> Text {
+  positions.map(position => quoted(names[position])).join(" ")
+}
+
+// Like `listed`, for names that may be too many to be worth reading.
+pub fn some_of(names: [Name], positions: [Size]) -> Text {
+  shown = positions.first_items(10)
+  left_out = positions.size - shown.size
+  if left_out == 0 { listed(names, shown) } else { "{listed(names, shown)} and {left_out} more" }
 }
 
 table Reason   | words: Str {
@@ -80,8 +92,26 @@ pub fn findings(names: [Name], room: Room, splitter: Splitter, verdicts: [Verdic
   lines
 }
 
-pub fn joint_failure(names: [Name], batch: Batch) -> Text {
-  "failed, but both halves passed: {described(names[batch.start..batch.end])}"
+// Reports a batch whose halves both passed, and then what narrowing it has shown.
+pub fn joint_failure(names: [Name], narrowing: Narrowing) -> List<Text> {
+  batch = narrowing.batch
+  var lines: List<Text> = [
+    "failed, but both halves passed: {described(names[batch.start..batch.end])}",
+  ]
+  for combination in narrowing.combinations {
+    lines.push("  unresolved (fail together): {listed(names, combination)}")
+  }
+
+  if not narrowing.is_done() {
+    lines.push("  unresolved (not narrowed down): {some_of(names, narrowing.undecided())}")
+    if narrowing.partial_combination() is some(partial) {
+      lines.push("  of those, these fail together: {some_of(names, partial)}")
+    }
+  } else if narrowing.combinations.is_empty() {
+    lines.push("  it passed when it was run again")
+  }
+
+  lines
 }
 
 pub fn totals(verdicts: [Verdict], run_count: Int) -> Text {

@@ -4,8 +4,9 @@ import io
 import system
 import unix
 import ./names { Name }
+import ./narrower { Narrower }
 import ./packing { Batch }
-import ./pool { Checker, Output, Pool }
+import ./pool { Checker, Ended, Output, Pool }
 import ./report
 import ./splitting { Outcome, Splitter }
 
@@ -36,6 +37,32 @@ pub fn Session.split(edit self, names: [Name], edit splitter: Splitter) {
     } else if outcome is :failed and not was_split {
       show_failure(report.described(names[batch.start..batch.end]), ended.status, ended.output)
     }
+  }
+}
+
+// Runs trials until the narrower has no more. The output of one that passes is dropped, since its
+// names' output was printed when their halves passed.
+pub fn Session.narrow(edit self, names: [Name], edit narrower: Narrower) {
+  var pool = Pool<Size>.new(@checker), last_failures = Map<Size, Ended<Size>>()
+  loop {
+    while @may_start() and pool.has_room() and narrower.next() is some(trial) {
+      pool.start(trial.index, trial.positions.map(position => names[position]))
+    }
+
+    ended = pool.next_ended() else break
+    index = ended.key
+    outcome = @note_end(ended.status)
+    if outcome is :failed { last_failures[index] = ended }
+    if narrower.finish(index, outcome) is some(combination) {
+      failure = last_failures.swap_remove(index) else panic("a combination is a run that failed")
+      show_failure(report.listed(names, combination), failure.status, failure.output)
+    }
+  }
+
+  for index, failure in last_failures {
+    partial =
+      narrower.narrowings[index].partial_combination() else panic("it stopped while shrinking")
+    show_failure(report.some_of(names, partial), failure.status, failure.output)
   }
 }
 

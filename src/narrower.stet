@@ -1,0 +1,57 @@
+// Shares what's left of the budget among the batches that are being narrowed, by turns.
+import ./narrowing { Narrowing }
+import ./packing { Batch }
+import ./splitting { Outcome }
+
+// `ready` has the indexes of the narrowings that are waiting for their next run.
+pub type Narrower {
+  pub readonly narrowings: List<Narrowing>,
+  ready: Deque<Size>,
+  pub readonly budget_left: Size,
+}
+
+// Some names to run, and the index of the narrowing that asked.
+pub data Trial { index: Size, positions: List<Size> }
+
+pub fn Narrower.new(joint_failures: [Batch], budget: Size) -> Narrower {
+  claim result.budget_left == budget
+
+  var ready = Deque<Size>()
+  for index in 0..joint_failures.size { ready.push_back(index) }
+  Narrower {
+    narrowings: joint_failures.map(batch => Narrowing.new(batch)),
+    ready,
+    budget_left: budget,
+  }
+}
+
+// Returns a trial to run. Pass its index to `finish` when it has ended.
+pub fn Narrower.next(edit self) -> Trial? {
+  claim @budget_left == old @budget_left - if result is none { 0 } else { 1 }
+
+  if @budget_left == 0 { return none }
+  index = try @ready.pop_front()
+  @budget_left -= 1
+  Trial {
+    index,
+    positions: @narrowings[index].next_run() else panic("one that's done isn't ready"),
+  }
+}
+
+// Records how a trial ended, and returns the combination that it completed, if any. A narrowing
+// whose trial had no outcome goes no further.
+pub fn Narrower.finish(edit self, index: Size, outcome: Outcome) -> List<Size>? {
+  claim @budget_left == old @budget_left
+
+  if outcome is :unknown { return none }
+  edit narrowing = @narrowings[index]
+  found_before = narrowing.combinations.size
+  narrowing.record(has_failed: outcome is :failed)
+  if not narrowing.is_done() { @ready.push_back(index) }
+  copy narrowing.combinations.get(found_before)
+}
+
+// The names that can't be called passed, although their halves did pass.
+pub fn Narrower.suspects(self) -> List<Size> {
+  @narrowings.flat_map(narrowing => narrowing.combinations.join([]) + narrowing.undecided())
+}

@@ -1,0 +1,20 @@
+fn two_pairs(budget: Size) -> Narrower {
+  Narrower.new([Batch { start: 0, end: 2 }, Batch { start: 4, end: 6 }], budget)
+}
+
+test "batches are narrowed side by side, each by its own runs" {
+  var narrower = two_pairs(100)
+  expect narrower.next() == Trial { index: 0, positions: [0, 1] }
+  expect narrower.next() == Trial { index: 1, positions: [4, 5] }
+  expect narrower.next() is none
+  expect narrower.finish(1, :failed) == [4, 5]
+  expect narrower.finish(0, :passed) is none
+  expect narrower.suspects() == [4, 5]
+}
+
+test "names stay suspects if the budget or an interruption keeps them from being cleared" {
+  var narrower = two_pairs(1)
+  expect narrower.next() is not none and narrower.next() is none
+  expect narrower.finish(0, :unknown) is none
+  expect narrower.suspects() == [0, 1, 4, 5]
+}
