@@ -3,6 +3,7 @@ import cli
 import io
 import system
 import unix
+import ./lists { Lists }
 import ./names { Name, NulInLines, Separator }
 import ./narrower { Narrower }
 import ./packing { NameCount, Room }
@@ -21,6 +22,7 @@ data Options {
   budget: Size?,          // the most runs to spend on repeats, by default 1000
   jobs: JobCount?,        // how many runs at once, by default one for each CPU
   max_names: NameCount?,  // the most names in a run, by default all that fit
+  lists: cli.File?,       // save the lists in this folder, as passed, failed and unresolved
   program: cli.Setting,
   arguments: cli.Rest,
 } where repeatable or budget is none, "--budget needs --repeatable"
@@ -31,6 +33,7 @@ Options is cli.Cli {
   budget as "-b --budget RUNS",
   jobs as "-P --jobs N",
   max_names as "-n --max-names N",
+  lists as "-l --lists FOLDER",
   program as "COMMAND",
   arguments as "ARGUMENT"
 }
@@ -93,6 +96,11 @@ fn advice(options: Options, splitter: Splitter, narrower: Narrower) -> Str? {
 }
 
 fn run(options: Options) -> Ending {
+  folder = options.lists?.path()
+  if folder is some(path) {
+    lists.prepare(path) catch e { fail CannotStart { message: "can't save the lists: {e}" } }
+  }
+
   all_names = read_names(options.separator())
   checker = options.checker()
   room = Room { bytes: bytes_for_names(checker), names: options.max_names }
@@ -105,16 +113,23 @@ fn run(options: Options) -> Ending {
   session.narrow(all_names, edit narrower)
 
   judged = verdicts.judge(all_names.size, splitter.runs, narrower.suspects())
+  var troubles = copy session.troubles
+  if folder is some(path) {
+    Lists(all_names, judged, narrower.narrowings, options.separator()).save(path) catch e {
+      troubles.push("can't save the lists: {e}")
+    }
+  }
+
   for line in report.findings(all_names, room, splitter, judged) { say(line) }
   for narrowing in narrower.narrowings {
     for line in report.joint_failure(all_names, narrowing) { say(line) }
   }
 
   if advice(options, splitter, narrower) is some(line) { say(line) }
-  for trouble in session.troubles { say(trouble) }
+  for trouble in troubles { say(trouble) }
   say(report.totals(judged, session.run_count))
 
-  if not session.troubles.is_empty() { return :trouble }
+  if not troubles.is_empty() { return :trouble }
   is_clean = judged.all(verdict => verdict is :passed) and narrower.narrowings.is_empty()
   if is_clean { :all_passed } else { :some_failed }
 }

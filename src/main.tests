@@ -1,6 +1,8 @@
 // These tests run the real main on a simulated machine.
 import exec { Script }
-import server/scenarios { CommandResult, run_command, start_command }
+import server/scenarios {
+  CommandResult, check_concurrent, read_file, run_command, start_command, write_file,
+}
 
 with scenarios
 
@@ -189,5 +191,119 @@ test "a mistake in the options or the input runs nothing" {
     }
 
     expect not Exec.calls.any(words => words[0] == "check")
+  })
+}
+
+// The saved files, with a bar between them.
+fn saved_lists() -> Text {
+  ["passed", "failed", "unresolved", "combinations"]
+    .map(list => read_file("out/{list}") else "?")
+    .join("|")
+}
+
+test "the lists are saved with the input's separator" {
+  with_checker(() => {
+    reject(["a a", "b\nb"])
+    reject(["c"])
+    expect run_command("-0r --lists out check", input: "a a\0b\nb\0c\0d\0d\0").exit_code == 1
+    expect saved_lists() == "d\0|c\0|a a\0b\nb\0|a a\0b\nb\0\0"
+    expect run_command("--lists out check", input: "d\n").exit_code == 0
+    expect saved_lists() == "d\n|||"
+  })
+}
+
+test "nothing runs if the lists couldn't be saved" {
+  with_checker(() => {
+    write_file("out", "")
+    result = run_command("--lists out check", input: "a\n")
+    expect result.exit_code == 2 and result.stderr.starts_with("culprit: can't save the lists")
+    expect not Exec.calls.any(words => words[0] == "check")
+  })
+}
+
+test "two sessions that save in one folder don't mix their lists" {
+  with_checker(() => {
+    reject(["b"])
+    check_concurrent(
+      "-r -l out check",
+      "-r -l out check",
+      first_input: "a\nb\n",
+      second_input: "c\n",
+    )
+  })
+}
+
+test "whatever fails, the lists are all from one session, or the passed one is missing" {
+  with_checker(() => {
+    reject(["b"])
+    _ = run_command("-l out check", input: "b\n")
+    simulate(() => { _ = run_command("-l out check", input: "a\n") })
+    lists = saved_lists()
+    expect lists is "|b\n||" | "a\n|||" | "|a\n||" | "||a\n|" or lists.starts_with("?")
+  })
+}
+
+// How `check` treats a name. It fails for a bad one, and for a `left` together with a `right`.
+type Nature = good | slow | bad | left | right
+
+fn saved(list: Str) -> List<Text> {
+  (read_file("out/{list}") else panic("{list} wasn't saved")).lines().map(line => copy line)
+}
+
+type Natures = List<Nature> where it.size <= 16
+type Small = Int where 1 <= it <= 8
+
+fn is_rejected(batch: [Text]) -> Bool {
+  batch.any(name => name.starts_with("bad"))
+    or (batch.any(name => name.starts_with("left"))
+      and batch.any(name => name.starts_with("right")))
+}
+
+fn register_natures(given: [Text]) {
+  slow = Script { steps: [:sleep(1s), :stdout("fine\n")] }
+  for name in given {
+    if name.starts_with("slow") { Exec.register("check", slow, [name]) }
+  }
+
+  for name in given {
+    if is_rejected([name]) { reject([name]) }
+    for other in given {
+      if name.starts_with("left") and other.starts_with("right") { reject([name, other]) }
+    }
+  }
+}
+
+// The rules in NOTES.md, judged by the runs that the fake command saw.
+test "the rules hold for any names, budget and number of jobs" (
+  natures: Natures,
+  budget: u8?,
+  jobs: Small,
+  max_names: Small,
+) {
+  with_checker(() => {
+    given = List.filled_by(natures.size, index => "{natures[index]} {index}")
+    register_natures(given)
+    repeats = if budget is some(runs) { "-r -b {runs}" } else { "" }
+    result = run_command("{repeats} -P {jobs} -n {max_names} -l out check", input: given.join("\n"))
+    runs = Exec.calls.filter(words => words[0] == "check").map(words => copy words[1..])
+    (passed, failed, unresolved) = (saved("passed"), saved("failed"), saved("unresolved"))
+
+    expect (passed + failed + unresolved).sorted() == given.sorted()
+    expect failed == given.filter(name => is_rejected([name]) and runs.has([name]))
+    expect passed.all(name => runs.any(run => run.has(name) and not is_rejected(run)))
+    expect result.exit_code == if runs.any(run => is_rejected(run)) { 1 } else { 0 }
+    expect not result.stdout.contains("no good")
+
+    expect runs.all(run => 1 <= run.size <= max_names)
+    retries = runs.size - given.size.ceil_div(max_names)
+    expect 0 <= retries <= (budget else 0)
+    if budget is none { expect runs.join([]) == given }
+
+    // With budget to spare, every bad name is found, and only combinations are unresolved.
+    if retries + 2 <= (budget else 0) {
+      expect failed == given.filter(name => is_rejected([name]))
+      expect unresolved.sorted() == saved("combinations").filter(name => name != "").sorted()
+      expect unresolved.all(name => name.starts_with("left") or name.starts_with("right"))
+    }
   })
 }

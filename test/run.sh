@@ -23,6 +23,10 @@ printf ' a b \0c\nd\n\0"e\\\0\377\376\0\364\217\272\200\0*\0' > odd
 expect_exit 0 "$PROGRAM" -0 printf '%s\0' < odd
 cmp odd out
 
+# They reach the lists unchanged too.
+expect_exit 1 "$PROGRAM" -0 -r --lists lists false < odd
+cmp odd lists/failed
+
 # A crash is a failure like any other.
 seq 100 > numbers
 expect_exit 1 "$PROGRAM" -r sh -c 'for n; do [ "$n" != 42 ] || kill -SEGV $$; echo "$n"; done' sh < numbers

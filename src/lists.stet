@@ -1,0 +1,52 @@
+// Saves the three lists, and the combinations, as files that another program can read.
+import file_changes
+import io
+import ./names { Name, Separator }
+import ./narrowing { Narrowing }
+import ./verdicts { Verdict, list_of }
+
+// The contents of each file. In `combinations`, an empty name ends each combination.
+pub data Lists { passed: List<u8>, failed: List<u8>, unresolved: List<u8>, combinations: List<u8> }
+
+pub fn Lists.new(
+  all_names: [Name],
+  verdicts: [Verdict],
+  narrowings: [Narrowing],
+  separator: Separator,
+) -> Lists {
+  var combinations = List<u8>()
+  for narrowing in narrowings {
+    for combination in narrowing.combinations {
+      combinations.extend(joined(all_names, combination, separator))
+      combinations.push(separator.byte)
+    }
+  }
+
+  Lists {
+    passed: joined(all_names, list_of(verdicts, :passed), separator),
+    failed: joined(all_names, list_of(verdicts, :failed), separator),
+    unresolved: joined(all_names, list_of(verdicts, :unresolved), separator),
+    combinations,
+  }
+}
+
+fn joined(all_names: [Name], positions: [Size], separator: Separator) -> List<u8> {
+  names.join(positions.map(position => all_names[position]), separator)
+}
+
+// Makes the folder and tries writing in it, so that a wrong one is noticed before anything has run.
+pub fn prepare(folder: Path) {
+  io.make_folders(folder)
+  _ = file_changes.create_unnamed(folder)
+}
+
+// `passed` is removed first and saved last. So if it's there, all the files are from one session,
+// and a crash can't leave a name in an old list and a new one unnoticed.
+pub fn Lists.save(self, folder: Path) {
+  _lock = io.lock("{folder}/")
+  io.remove("{folder}/passed")
+  io.save("{folder}/failed", @failed)
+  io.save("{folder}/unresolved", @unresolved)
+  io.save("{folder}/combinations", @combinations)
+  io.save("{folder}/passed", @passed)
+}
