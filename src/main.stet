@@ -1,6 +1,7 @@
 // culprit [OPTIONS] COMMAND [ARGUMENT...]
 import cli
 import io
+import sockets
 import system
 import unix
 import ./lists { Lists }
@@ -14,6 +15,9 @@ import ./splitting { Splitter }
 import ./verdicts
 
 const default_budget = 1000
+
+// After a signal, this is ample for the runs to be stopped and for their output to be written.
+const time_to_stop = 30s
 
 // Runs COMMAND on the names from standard input, many at a time, and finds those that make it fail.
 data Options {
@@ -95,6 +99,14 @@ fn advice(options: Options, splitter: Splitter, narrower: Narrower) -> Str? {
   "if the command is safe to repeat, --repeatable splits the batches that fail"
 }
 
+// Narrowing comes last, so that it never spends runs that could have isolated a bad name.
+fn search(all_names: [Name], edit session: Session, edit splitter: Splitter) -> Narrower {
+  session.split(all_names, edit splitter)
+  var narrower = Narrower.new(verdicts.joint_failures(splitter.runs), splitter.budget_left())
+  session.narrow(all_names, edit narrower)
+  narrower
+}
+
 fn run(options: Options) -> Ending {
   folder = options.lists?.path()
   if folder is some(path) {
@@ -106,11 +118,9 @@ fn run(options: Options) -> Ending {
   room = Room { bytes: bytes_for_names(checker), names: options.max_names }
   var splitter = Splitter.new(packing.pack(all_names, room), options.retry_budget())
   var session = Session.new(checker)
-  session.split(all_names, edit splitter)
-
-  // Narrowing comes last, so that it never spends runs that could have isolated a bad name.
-  var narrower = Narrower.new(verdicts.joint_failures(splitter.runs), splitter.budget_left())
-  session.narrow(all_names, edit narrower)
+  (narrower, signal) = sockets.until_signal([:int, :term, :hup], time_to_stop, () => {
+    search(all_names, edit session, edit splitter)
+  })
 
   judged = verdicts.judge(all_names.size, splitter.runs, narrower.suspects())
   var troubles = copy session.troubles
@@ -129,6 +139,8 @@ fn run(options: Options) -> Ending {
   for trouble in troubles { say(trouble) }
   say(report.totals(judged, session.run_count))
 
+  // Shells expect a program to end by the signal that it received.
+  if signal is some(received) { Signals.exit_with_signal(received) }
   if not troubles.is_empty() { return :trouble }
   is_clean = judged.all(verdict => verdict is :passed) and narrower.narrowings.is_empty()
   if is_clean { :all_passed } else { :some_failed }

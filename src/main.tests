@@ -1,5 +1,6 @@
 // These tests run the real main on a simulated machine.
 import exec { Script }
+import unix { SignalKind }
 import server/scenarios {
   CommandResult, check_concurrent, read_file, run_command, start_command, write_file,
 }
@@ -240,6 +241,28 @@ test "whatever fails, the lists are all from one session, or the passed one is m
     simulate(() => { _ = run_command("-l out check", input: "a\n") })
     lists = saved_lists()
     expect lists is "|b\n||" | "a\n|||" | "|a\n||" | "||a\n|" or lists.starts_with("?")
+  })
+}
+
+test "a signal stops the runs, blames no name, and still leaves the lists" {
+  with_checker(() => {
+    Exec.register(
+      "check",
+      Script { steps: [:stdout("half"), :sleep(1h)], ignores_signals: each(false, true) },
+      ["b"],
+    )
+    process = start_command("-r -n 1 -P 1 -l out check", piped_input: "a\nb\nc\n")
+    expect process.wait_for_exit(1m) is none
+    signal = each(SignalKind.int, :term, :hup)
+    process.signal(signal)
+    expect process.wait_for_exit(5s) == 128 + signal.number
+    expect process.stdout() == "fine\n"
+    expect process.stderr() == said([
+      "culprit: unresolved (the run didn't finish): b",
+      "culprit: unresolved (still waiting to run): c",
+      "culprit: 3 names in 2 runs: 1 passed, 0 failed, 2 unresolved",
+    ])
+    expect saved_lists() == "a\n||b\nc\n|"
   })
 }
 

@@ -2,7 +2,11 @@
 import children { Children }
 import exec
 import system
+import tasks
 import ./names { Name }
+
+// How long an interrupted run has between SIGTERM and SIGKILL.
+const grace = 2s
 
 pub type JobCount = Int where it >= 1
 
@@ -14,7 +18,12 @@ pub data Output { stdout: List<u8> = [], stderr: List<u8> = [] }
 pub data Ended<K> { key: K, status: exec.ExitStatus, output: Output }
 
 // Each run has a key of the caller's, which no other that's still running may share.
-pub type Pool<K: Key> { checker: Checker, children: Children<K>, outputs: Map<K, Output> }
+pub type Pool<K: Key> {
+  checker: Checker,
+  children: Children<K>,
+  outputs: Map<K, Output>,
+  is_stopping: Bool = false,
+}
 
 pub fn Pool.new<K: Key + Copy>(checker: Checker) -> Pool<K> {
   Pool { checker, children: Children<K>.new(max_queued_bytes: 0), outputs: Map() }
@@ -29,11 +38,15 @@ pub fn Pool.start<K: Key + Copy>(edit self, key: K, names: [Name]) {
   arguments = @checker.arguments + names.map(name => system.decode_file_name(name))
   options = exec.Start { input: :discard, output: :pipe, error: :pipe, group: :new_group }
   started = exec.start(exec.any_program(@checker.program, arguments), options)
-  if not @children.add(key, started) { panic("two runs have the same key") }
+  if not @children.add(key, started, stop: exec.StopOptions { grace }) {
+    panic("two runs have the same key")
+  }
+
   @outputs[key] = Output {}
 }
 
-// Waits for a run to end. Returns none if nothing is running.
+// Waits for a run to end. Returns none if nothing is running. Once the task is canceled, the runs
+// are stopped, and end as `:canceled` however they exit.
 pub fn Pool.next_ended<K: Key + Copy>(edit self) -> Ended<K>? {
   while not @children.is_empty() {
     match @children.next() {
@@ -44,11 +57,21 @@ pub fn Pool.next_ended<K: Key + Copy>(edit self) -> Ended<K>? {
         return Ended { key, status: result.status, output }
       }
       some(:writable(_)) => panic("nothing is sent to a run")
-      none => @children.wait()
+      none => @wait()
     }
   }
 
   none
+}
+
+fn Pool.wait<K: Key + Copy>(edit self) {
+  if not tasks.is_canceled() { return @children.wait() }
+  if not @is_stopping {
+    @is_stopping = true
+    for key, _ in @outputs { @children.stop(key) }
+  }
+
+  tasks.uncanceled(forever, () => @children.wait())
 }
 
 fn Pool.output_of<K: Key>(self, key: K) -> edit Output {

@@ -2,6 +2,7 @@
 import exec
 import io
 import system
+import tasks
 import unix
 import ./names { Name }
 import ./narrower { Narrower }
@@ -66,7 +67,7 @@ pub fn Session.narrow(edit self, names: [Name], edit narrower: Narrower) {
   }
 }
 
-fn Session.may_start(self) -> Bool { @troubles.is_empty() }
+fn Session.may_start(self) -> Bool { @troubles.is_empty() and not tasks.is_canceled() }
 
 // Only the command's own ending says anything about the names that it was given.
 fn outcome_of(status: exec.ExitStatus) -> Outcome {
@@ -95,7 +96,7 @@ fn in_words(status: exec.ExitStatus) -> Text {
 fn Session.note_end(edit self, status: exec.ExitStatus) -> Outcome {
   outcome = outcome_of(status)
   if status is not :not_runnable | :failed(_) { @run_count += 1 }
-  if outcome is :unknown {
+  if outcome is :unknown and not tasks.is_canceled() {
     program = report.quoted(system.raw_name_bytes(@checker.program))
     @troubles.push_unique("can't run {program}: {in_words(status)}")
   }
@@ -104,7 +105,11 @@ fn Session.note_end(edit self, status: exec.ExitStatus) -> Outcome {
 }
 
 fn Session.pass_on(edit self, output: Output) {
-  io.write_stdout(output.stdout) catch e { @troubles.push_unique("output was lost: {e}") }
+  // A run that succeeded just before a signal still gets its output out.
+  as_cleanup(() => io.write_stdout(output.stdout)) catch e {
+    @troubles.push_unique("output was lost: {e}")
+  }
+
   write_diagnostics(output.stderr)
 }
 

@@ -43,5 +43,17 @@ chmod +x script
 expect_exit 2 "$PROGRAM" -r ./script < numbers
 expect_text err '0 passed, 0 failed, 100 unresolved'
 
+# A signal reaches what the command started too. A run that then exits with 0 hasn't passed.
+"$PROGRAM" -r sh -c 'trap "exit 0" TERM; sleep 60 & echo $! > sleeper; wait' sh < numbers 2> report &
+culprit=$!
+until [ -s sleeper ]; do sleep 0.05; done
+kill -TERM $culprit
+expect_exit 143 wait $culprit
+expect_text report '0 passed, 0 failed, 100 unresolved'
+if grep -qs '^State:.*sleeping' "/proc/$(cat sleeper)/status"; then
+  echo 'a process was left running'
+  exit 1
+fi
+
 expect_exit 0 "$PROGRAM" --help
 expect_text out usage
