@@ -4,6 +4,7 @@ import exec
 import system
 import tasks
 import ./names { Name }
+import ./spool { Spool }
 
 // How long an interrupted run has between SIGTERM and SIGKILL.
 const grace = 2s
@@ -13,7 +14,7 @@ pub type JobCount = Int where it >= 1
 // The command that gets the names after its own arguments, and how many copies may run at once.
 pub data Checker { program: Text, arguments: List<Text>, jobs: JobCount }
 
-pub data Output { stdout: List<u8> = [], stderr: List<u8> = [] }
+pub data Output { stdout: Spool, stderr: Spool }
 
 pub data Ended<K> { key: K, status: exec.ExitStatus, output: Output }
 
@@ -42,7 +43,7 @@ pub fn Pool.start<K: Key + Copy>(edit self, key: K, names: [Name]) {
     panic("two runs have the same key")
   }
 
-  @outputs[key] = Output {}
+  @outputs[key] = Output { stdout: Spool.new(), stderr: Spool.new() }
 }
 
 // Waits for a run to end. Returns none if nothing is running. Once the task is canceled, the runs
@@ -50,8 +51,8 @@ pub fn Pool.start<K: Key + Copy>(edit self, key: K, names: [Name]) {
 pub fn Pool.next_ended<K: Key + Copy>(edit self) -> Ended<K>? {
   while not @children.is_empty() {
     match @children.next() {
-      some(:output(key, bytes)) => @output_of(key).stdout.extend(bytes)
-      some(:error(key, bytes)) => @output_of(key).stderr.extend(bytes)
+      some(:output(key, bytes)) => @output_of(key).stdout.add(bytes)
+      some(:error(key, bytes)) => @output_of(key).stderr.add(bytes)
       some(:exited(key, result)) => {
         output = @outputs.swap_remove(key) else panic("each run has an output")
         return Ended { key, status: result.status, output }

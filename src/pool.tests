@@ -6,6 +6,12 @@ fn new_pool(jobs: JobCount) -> Pool<Int> {
   Pool.new(Checker { program: "check", arguments: ["-q"], jobs })
 }
 
+fn text_of(spool: Spool) -> Text {
+  var text = ""
+  spool.read_with(piece => text.add(piece.utf8_lossy()))
+  text
+}
+
 test "each name is one argument, after the command's own" {
   Exec.register("check", Script {})
   var pool = new_pool(1)
@@ -27,13 +33,13 @@ test "runs that write at the same time keep their output apart" {
   expect pool.next_ended() is some(first)
     and first.key == 1
     and first.status is :exited(3)
-    and first.output.stdout == "b1".bytes
-    and first.output.stderr == "b2".bytes
+    and text_of(first.output.stdout) == "b1"
+    and text_of(first.output.stderr) == "b2"
   expect pool.has_room()
   expect pool.next_ended() is some(second)
     and second.key == 0
     and second.status is :exited(0)
-    and second.output.stdout == "a1a2".bytes
+    and text_of(second.output.stdout) == "a1a2"
   expect pool.next_ended() is none
 }
 

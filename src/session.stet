@@ -10,6 +10,7 @@ import ./packing { Batch }
 import ./pool { Checker, Ended, Output, Pool }
 import ./report
 import ./splitting { Outcome, Splitter }
+import ./spool { Spool }
 
 // `troubles` are failures of this program's own, such as lost output. After one, no new run starts,
 // but those under way may finish, since the command may not be safe to interrupt.
@@ -36,7 +37,7 @@ pub fn Session.split(edit self, names: [Name], edit splitter: Splitter) {
     if outcome is :passed {
       @pass_on(ended.output)
     } else if outcome is :failed and not was_split {
-      show_failure(report.described(names[batch.start..batch.end]), ended.status, ended.output)
+      @show_failure(report.described(names[batch.start..batch.end]), ended.status, ended.output)
     }
   }
 }
@@ -56,14 +57,14 @@ pub fn Session.narrow(edit self, names: [Name], edit narrower: Narrower) {
     if outcome is :failed { last_failures[index] = ended }
     if narrower.finish(index, outcome) is some(combination) {
       failure = last_failures.swap_remove(index) else panic("a combination is a run that failed")
-      show_failure(report.listed(names, combination), failure.status, failure.output)
+      @show_failure(report.listed(names, combination), failure.status, failure.output)
     }
   }
 
   for index, failure in last_failures {
     partial =
       narrower.narrowings[index].partial_combination() else panic("it stopped while shrinking")
-    show_failure(report.some_of(names, partial), failure.status, failure.output)
+    @show_failure(report.some_of(names, partial), failure.status, failure.output)
   }
 }
 
@@ -104,26 +105,36 @@ fn Session.note_end(edit self, status: exec.ExitStatus) -> Outcome {
   outcome
 }
 
+// A run that succeeded just before a signal still gets its output out.
 fn Session.pass_on(edit self, output: Output) {
-  // A run that succeeded just before a signal still gets its output out.
-  as_cleanup(() => io.write_stdout(output.stdout)) catch e {
-    @troubles.push_unique("output was lost: {e}")
+  as_cleanup(() => output.stdout.read_with(piece => io.write_stdout(piece))) catch e {
+    @note_loss(e)
   }
 
-  write_diagnostics(output.stderr)
+  @show(output.stderr)
 }
 
 // All that a failed run wrote goes to standard error, since a checker may explain itself on either.
-fn show_failure(subject: Str, status: exec.ExitStatus, output: Output) {
+fn Session.show_failure(edit self, subject: Str, status: exec.ExitStatus, output: Output) {
   io.print_error("culprit: {subject}: {in_words(status)}")
-  write_diagnostics(output.stdout)
-  write_diagnostics(output.stderr)
+  @show(output.stdout)
+  @show(output.stderr)
 }
 
-// Ends an unfinished line, so that the next message starts its own. If standard error can't be
-// written, there's nowhere to say so.
-fn write_diagnostics(bytes: [u8]) {
-  last = bytes.last() else return
-  _ = unix.Stderr.write(bytes)
-  if last != '\n' { _ = unix.Stderr.write("\n") }
+// Copies to standard error, and ends an unfinished line so that the next message starts its own. If
+// standard error can't be written, there's nowhere to say so.
+fn Session.show(edit self, spool: Spool) {
+  var is_line_open = false
+  as_cleanup(() => spool.read_with(piece => {
+    _ = unix.Stderr.write(piece)
+    is_line_open = not piece.ends_with("\n")
+  })) catch e {
+    @note_loss(e)
+  }
+
+  if is_line_open { _ = unix.Stderr.write("\n") }
+}
+
+fn Session.note_loss(edit self, cause: io.Error) {
+  @troubles.push_unique("output was lost: {cause}")
 }

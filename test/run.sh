@@ -43,6 +43,19 @@ chmod +x script
 expect_exit 2 "$PROGRAM" -r ./script < numbers
 expect_text err '0 passed, 0 failed, 100 unresolved'
 
+# Output too long for memory comes out whole, and only from the runs that succeed.
+printf '1\n2\n3\n' > three
+long='seq 2000000; case "$*" in *2*) exit 1; esac'
+mkdir scratch
+expect_exit 1 env TMPDIR="$PWD/scratch" "$PROGRAM" -r sh -c "$long" sh < three
+{ seq 2000000; seq 2000000; } | cmp - out
+rmdir scratch
+
+# If there's no room for it, that's said, and no part of it is passed off as the whole.
+expect_exit 2 env TMPDIR="$PWD/scratch" "$PROGRAM" sh -c 'seq 2000000' < three
+expect_text err 'output was lost'
+[ ! -s out ]
+
 # A signal reaches what the command started too. A run that then exits with 0 hasn't passed.
 "$PROGRAM" -r sh -c 'trap "exit 0" TERM; sleep 60 & echo $! > sleeper; wait' sh < numbers 2> report &
 culprit=$!
