@@ -1,0 +1,66 @@
+#!/usr/bin/env python3
+"""Tries the built program, $PROGRAM, against the real kernel's limits and on a large input."""
+import os
+import resource
+import subprocess
+
+KIB, MIB = 1 << 10, 1 << 20
+
+
+def culprit(arguments, names, stack=8 * MIB, variables={}):
+    hard = resource.getrlimit(resource.RLIMIT_STACK)[1]
+    return subprocess.run(
+        [os.environ["PROGRAM"], "--null", "--lists", "lists", *arguments],
+        input=b"".join(name + b"\0" for name in names),
+        capture_output=True,
+        env={"PATH": os.environ["PATH"], **variables},
+        preexec_fn=lambda: resource.setrlimit(resource.RLIMIT_STACK, (stack, hard)),
+    )
+
+
+def saved(list_name):
+    with open(f"lists/{list_name}", "rb") as file:
+        return file.read().split(b"\0")[:-1]
+
+
+def batches_are_full_and_accepted(stack, limit, variables):
+    """The command is a script that passes its names on, which takes more room than a binary."""
+    with open("count", "w") as script:
+        script.write('#!/bin/sh\nexec sh -c \'echo $#\' sh "$@"\n')
+    os.chmod("count", 0o755)
+    names = [b"\xff%09d" % number for number in range(400_000)]
+    result = culprit(["./count"], names, stack, variables)
+    assert result.returncode == 0, result.stderr
+    counts = [int(line) for line in result.stdout.split()]
+    assert sum(counts) == len(names)
+    room = limit - sum(len(value) for value in variables.values())
+    assert room - 16 * KIB < max(counts) * (10 + 1 + 8) <= room, (stack, max(counts))
+
+
+def the_longest_argument_passes_and_a_longer_is_unresolved():
+    longest, too_long = b"x" * (128 * KIB - 1), b"y" * (128 * KIB)
+    result = culprit(["true"], [b"a", too_long, longest])
+    assert result.returncode == 1 and b"too long to be an argument" in result.stderr
+    assert (saved("passed"), saved("unresolved")) == ([b"a", longest], [too_long])
+
+
+def culprits_are_found_among_a_million_names():
+    names = [b"some folder/file\n%d" % number for number in range(1_000_000)]
+    bad, pair = [names[7], names[999_999]], [names[500_000], names[500_400]]
+    check = """
+        printf '%s\\0' "$@" | tr '\\n\\0' ' \\n' | grep -E ' (7|999999|500000|500400)$' |
+            awk '/ 500/ { pair++; next } { bad++ } END { exit bad || pair == 2 }'
+    """
+    result = culprit(["--repeatable", "sh", "-c", check, "sh"], names)
+    assert result.returncode == 1, result.stderr
+    assert (saved("failed"), saved("unresolved")) == (bad, pair), result.stderr
+    assert saved("combinations") == pair + [b""]
+    assert saved("passed") == [name for name in names if name not in bad + pair]
+
+
+batches_are_full_and_accepted(256 * KIB, 128 * KIB, {})
+batches_are_full_and_accepted(8 * MIB, 2 * MIB, {f"BIG{n}": "x" * 100_000 for n in range(15)})
+if resource.getrlimit(resource.RLIMIT_STACK)[1] == resource.RLIM_INFINITY:
+    batches_are_full_and_accepted(resource.RLIM_INFINITY, 6 * MIB, {})
+the_longest_argument_passes_and_a_longer_is_unresolved()
+culprits_are_found_among_a_million_names()
