@@ -54,11 +54,8 @@ fn Options.retry_budget(self) -> Size {
 }
 
 fn Options.checker(self) -> Checker {
-  Checker {
-    program: @program.text(),
-    arguments: @arguments.texts(),
-    jobs: @jobs else unix.Process.cpu_count(),
-  }
+  jobs = min(@jobs else unix.Process.cpu_count(), pool.most_jobs(soft_limit(:files)))
+  Checker { program: @program.text(), arguments: @arguments.texts(), jobs }
 }
 
 table Ending  | exit_code: u8 {
@@ -78,14 +75,18 @@ fn read_names(separator: Separator) -> List<Name> {
   }
 }
 
+fn soft_limit(resource: unix.Resource) -> Int {
+  :ok(soft, _) = unix.Process.resource_limit(resource)
+    else fail CannotStart { message: "can't find the system's limit on {resource.name}" }
+
+  soft
+}
+
 // Measures what the command's own words and its variables leave of the system's limit.
 fn bytes_for_names(checker: Checker) -> Int {
-  :ok(stack_bytes, _) = unix.Process.resource_limit(:stack)
-    else fail CannotStart { message: "can't find the system's limit on arguments" }
-
   variables = Env.names().filter_map(name => "{name}={try Env.get_any(name)}")
   words = [checker.program] + checker.arguments + variables
-  packing.bytes_for_names(stack_bytes, words.map(word => system.raw_name_bytes(word)))
+  packing.bytes_for_names(soft_limit(:stack), words.map(word => system.raw_name_bytes(word)))
 }
 
 fn say(message: Str) { io.print_error("culprit: {message}") }

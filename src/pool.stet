@@ -14,6 +14,13 @@ pub type JobCount = Int where it >= 1
 // The command that gets the names after its own arguments, and how many copies may run at once.
 pub data Checker { program: Text, arguments: List<Text>, jobs: JobCount }
 
+// Returns how many runs this program can hold open, given its limit on open files. Each takes two
+// pipes, a handle on its process and up to two temporary files.
+pub fn most_jobs(open_files: Int) -> JobCount {
+  kept_for_itself = 32
+  max((open_files - kept_for_itself) / 5, 1)
+}
+
 pub data Output { stdout: Spool, stderr: Spool }
 
 pub data Ended<K> { key: K, status: exec.ExitStatus, output: Output }

@@ -43,6 +43,9 @@ chmod +x script
 expect_exit 2 "$PROGRAM" -r ./script < numbers
 expect_text err '0 passed, 0 failed, 100 unresolved'
 
+# More jobs than there are file descriptors for take turns.
+(ulimit -n 64; expect_exit 0 "$PROGRAM" -n 1 -P 100 true < numbers)
+
 # Output too long for memory comes out whole, and only from the runs that succeed.
 printf '1\n2\n3\n' > three
 long='seq 2000000; case "$*" in *2*) exit 1; esac'
