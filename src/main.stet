@@ -91,6 +91,13 @@ fn bytes_for_names(checker: Checker) -> Int {
 
 fn say(message: Str) { io.print_error("culprit: {message}") }
 
+// A name such as --help could make a whole batch pass unchecked, but names have to stay unchanged.
+fn warn_of_options(all_names: [Name], checker: Checker) {
+  if checker.arguments.has("--") { return }
+  name = all_names.first_where(one => one.starts_with("-")) else return
+  say("warning: the name {report.quoted(name)} may be taken for an option; end the command with --")
+}
+
 // Says which option would have resolved more names.
 fn advice(options: Options, splitter: Splitter, narrower: Narrower) -> Str? {
   has_unsplit = splitter.runs.any(run => run.is_unsplit_failure())
@@ -116,6 +123,7 @@ fn run(options: Options) -> Ending {
 
   all_names = read_names(options.separator())
   checker = options.checker()
+  warn_of_options(all_names, checker)
   room = Room { bytes: bytes_for_names(checker), names: options.max_names }
   var splitter = Splitter.new(packing.pack(all_names, room), options.retry_budget())
   var session = Session.new(checker)

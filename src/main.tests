@@ -34,6 +34,16 @@ test "names that all pass take one run" {
   })
 }
 
+test "a name that looks like an option is passed as it is, with a warning" {
+  with_checker(() => {
+    expect run_command("check", input: "a\n--help\n").stderr
+      .starts_with("culprit: warning: the name --help may")
+    expect Exec.calls.last() == ["check", "a", "--help"]
+    expect not run_command("check --", input: "a\n--help\n").stderr.contains("warning")
+    expect Exec.calls.last() == ["check", "--", "a", "--help"]
+  })
+}
+
 test "no names, no run" {
   with_checker(() => {
     expect run_command("check")
