@@ -23,7 +23,7 @@ pub fn described(names: [Name]) -> Text {
   require not names.is_empty()
 
   if names.size == 1 { return quoted(names[0]) }
-  "{names.size} names from {quoted(names[0])} to {quoted(names[names.size - 1])}"
+  "{names.size.with_commas()} names from {quoted(names[0])} to {quoted(names[names.size - 1])}"
 }
 
 pub fn listed(names: [Name], positions: [Size]) -> Text {
@@ -34,7 +34,11 @@ pub fn listed(names: [Name], positions: [Size]) -> Text {
 pub fn some_of(names: [Name], positions: [Size]) -> Text {
   shown = positions.first_items(10)
   left_out = positions.size - shown.size
-  if left_out == 0 { listed(names, shown) } else { "{listed(names, shown)} and {left_out} more" }
+  if left_out == 0 {
+    listed(names, shown)
+  } else {
+    "{listed(names, shown)} and {left_out.with_commas()} more"
+  }
 }
 
 table Reason   | words: Str {
