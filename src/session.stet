@@ -94,8 +94,16 @@ fn in_words(status: exec.ExitStatus) -> Text {
   }
 }
 
+// A service manager signals every process at once, so a run may die of the signal that's stopping
+// this program. Its death can be seen first, so after SIGHUP, SIGINT or SIGTERM, ours gets a moment
+// to arrive.
+fn is_caught_in_our_stop(status: exec.ExitStatus) -> Bool {
+  if status is :killed(1 | 2 | 15) | :exited(129 | 130 | 143) { _ = tasks.sleep(50ms) }
+  outcome_of(status) is :failed and tasks.is_canceled()
+}
+
 fn Session.note_end(edit self, status: exec.ExitStatus) -> Outcome {
-  outcome = outcome_of(status)
+  outcome = if is_caught_in_our_stop(status) { Outcome.unknown } else { outcome_of(status) }
   if status is not :not_runnable | :failed(_) { @run_count += 1 }
   if outcome is :unknown and not tasks.is_canceled() {
     program = report.quoted(system.raw_name_bytes(@checker.program))
