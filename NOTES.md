@@ -16,3 +16,17 @@
 7. Standard output has the output of the runs that succeeded, each one whole, and no name's output twice.
 
 ## Other rules
+- Nothing runs until the input has ended. With no names, the command isn't run at all.
+- An empty name is skipped. Nothing is trimmed or unquoted, not even a carriage return. Input with a NUL is refused unless `--null` is given.
+- A name that starts with a dash is passed as it is, with a warning unless the command has a `--`.
+- Batches are filled in the order of the input, and aren't spread to keep the jobs busy, so they don't depend on the number of CPUs. About 10 KB of the system's limit is left for the program's path and for wrappers.
+- A name too long to be an argument is unresolved, and is never run.
+- A run fails if it exits with any code but 0, or is killed by a signal. One that can't start, asks for the terminal or is interrupted leaves its names unresolved.
+- `--budget` without `--repeatable` is an error. A split takes two runs from the budget, or doesn't happen. If the budget is short, which names get isolated may depend on which runs end first.
+- Narrowing starts when all splitting is over, by running the whole batch again. If that passes, the names are passed, but the batch is still reported and the exit code is 1.
+- The other names of a batch with a combination are passed only once they've passed together, or if just one is left. Narrowing prints no successful run's output, since that was printed for the halves.
+- After a command that can't be run, or lost output, no new run starts, and those under way finish. A run whose output was lost has still passed.
+- A run has /dev/null as its input, its own process group, and the user's variables apart from those that begin with `STET_`. It's over when its output has closed, and has no time limit. At a signal its group gets SIGTERM, and SIGKILL 2 seconds later.
+- Fewer jobs run than were asked for if the limit on open files is too low for them.
+- A run's output waits in `$TMPDIR` or /tmp once it's over 8 MiB.
+- The lists are in the order of the input, and replace those in the folder when the work ends. If saving them is cut short, `passed` is missing, and the other files may be from an earlier session.
