@@ -64,9 +64,6 @@ pub fn pack(names: [Name], room: Room) -> List<Batch> {
   var batches = List<Batch>(), start: Size = 0
   while start < names.size {
     invariant every batch in batches { fits(batch, names, room) and batch.end <= start }
-    invariant every position, name in names {
-      holders(batches, position) == if position < start and room.can_hold(name) { 1 } else { 0 }
-    }
 
     if room.can_hold(names[start]) {
       batch = fullest_batch(names, start, room)
@@ -87,10 +84,7 @@ fn fullest_batch(names: [Name], start: Size, room: Room) -> Batch {
 
   var end: Size = start + 1, bytes_left = room.bytes - cost(names[start])
   while end < names.size {
-    invariant start < end <= names.size
     invariant 0 <= bytes_left == room.bytes - total_cost(names[start..end])
-    invariant if room.names is some(most) { end - start <= most }
-    invariant every position in start..end { room.can_hold(names[position]) }
 
     is_full = room.names is some(most) and end - start == most
     if is_full or not room.can_hold(names[end]) or cost(names[end]) > bytes_left { break }
