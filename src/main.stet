@@ -48,7 +48,7 @@ fn Options.separator(self) -> Separator {
 
 fn Options.retry_budget(self) -> Size {
   claim if not @repeatable { result == 0 }
-  claim if @repeatable and @budget is some(runs) { result == runs }
+  claim if @repeatable { result == (@budget else 1000) }
 
   if @repeatable { @budget else default_budget } else { 0 }
 }

@@ -34,6 +34,16 @@ test "names that all pass take one run" {
   })
 }
 
+test "what a successful run wrote to standard error is passed on, as whole lines" {
+  with_checker(() => {
+    Exec.register("check", Script { steps: [:stderr("a is "), :stdout("fine"), :stderr("dated")] })
+    expect run_command("check", input: "a\n") == CommandResult {
+      stdout: "fine",
+      stderr: said(["a is dated", "culprit: 1 name in 1 run: 1 passed, 0 failed, 0 unresolved"]),
+    }
+  })
+}
+
 test "a name that looks like an option is passed as it is, with a warning" {
   with_checker(() => {
     expect run_command("check", input: "a\n--help\n").stderr
@@ -94,6 +104,16 @@ test "names that the budget doesn't reach are unresolved" {
   })
 }
 
+fn numbers_to(last: Size) -> Text { List.filled_by(last, index => "{index + 1}\n").join("") }
+
+// Isolating all of these names would take 1,022 repeats.
+test "the budget is 1000 runs unless another is given" {
+  with_checker(() => {
+    reject([])
+    expect run_command("-r check", input: numbers_to(512)).stderr.contains("names in 1,001 runs")
+  })
+}
+
 test "a failing batch whose halves both pass is reported as such" {
   with_checker(() => {
     reject(["a", "d"])
@@ -107,6 +127,22 @@ test "a failing batch whose halves both pass is reported as such" {
         "culprit: 4 names in 3 runs: 0 passed, 0 failed, 4 unresolved",
       ]),
     }
+  })
+}
+
+test "every batch whose halves both pass is reported, with its own combination" {
+  with_checker(() => {
+    reject(["a", "b"])
+    reject(["c", "d"])
+    result = run_command("-r -n 2 -P {each(1, 4)} check", input: "a\nb\nc\nd\n")
+    expect result.exit_code == 1
+    expect result.stderr.ends_with(said([
+      "culprit: failed, but both halves passed: 2 names from a to b",
+      "culprit:   unresolved (fail together): a b",
+      "culprit: failed, but both halves passed: 2 names from c to d",
+      "culprit:   unresolved (fail together): c d",
+      "culprit: 4 names in 8 runs: 0 passed, 0 failed, 4 unresolved",
+    ]))
   })
 }
 
