@@ -23,17 +23,21 @@ def saved(list_name):
         return file.read().split(b"\0")[:-1]
 
 
-def batches_are_full_and_accepted(stack, limit, variables):
+def cost(words):
+    return sum(len(word) + 1 + 8 for word in words)
+
+
+def batches_are_full_and_accepted(stack, limit, variables={}, arguments=[]):
     """The command is a script that passes its names on, which takes more room than a binary."""
     with open("count", "w") as script:
         script.write('#!/bin/sh\nexec sh -c \'echo $#\' sh "$@"\n')
     os.chmod("count", 0o755)
     names = [b"\xff%09d" % number for number in range(400_000)]
-    result = culprit(["./count"], names, stack, variables)
+    result = culprit(["./count", *arguments], names, stack, variables)
     assert result.returncode == 0, result.stderr
-    counts = [int(line) for line in result.stdout.split()]
+    counts = [int(line) - len(arguments) for line in result.stdout.split()]
     assert sum(counts) == len(names)
-    room = limit - sum(len(value) for value in variables.values())
+    room = limit - cost(arguments) - cost(name + b"=" + value for name, value in variables.items())
     assert room - 16 * KIB < max(counts) * (10 + 1 + 8) <= room, (stack, max(counts))
 
 
@@ -58,9 +62,13 @@ def culprits_are_found_among_a_million_names():
     assert saved("passed") == [name for name in names if name not in bad + pair]
 
 
-batches_are_full_and_accepted(256 * KIB, 128 * KIB, {})
-batches_are_full_and_accepted(8 * MIB, 2 * MIB, {f"BIG{n}": "x" * 100_000 for n in range(15)})
+batches_are_full_and_accepted(256 * KIB, 128 * KIB)
+batches_are_full_and_accepted(8 * MIB, 2 * MIB, {b"BIG%d" % n: b"x" * 100_000 for n in range(15)})
+batches_are_full_and_accepted(8 * MIB, 2 * MIB, {b"LONG_NAME_%d" % n: b"" for n in range(2000)})
+batches_are_full_and_accepted(8 * MIB, 2 * MIB, {b"RAW": b"\xff" * 50_000})
+for arguments in [[b"x" * 50_000], [b"\xff" * 50_000], [b""] * 20_000]:
+    batches_are_full_and_accepted(8 * MIB, 2 * MIB, arguments=arguments)
 if resource.getrlimit(resource.RLIMIT_STACK)[1] == resource.RLIM_INFINITY:
-    batches_are_full_and_accepted(resource.RLIM_INFINITY, 6 * MIB, {})
+    batches_are_full_and_accepted(resource.RLIM_INFINITY, 6 * MIB)
 the_longest_argument_passes_and_a_longer_is_unresolved()
 culprits_are_found_among_a_million_names()
