@@ -24,8 +24,13 @@ const headroom = 2 * 4096 + 256 + 2048
 // What an argument or a variable takes of the limit: its bytes, a NUL and a pointer.
 pub fn cost(word: [u8]) -> Int { word.size + 1 + 8 }
 
-// The most that arguments and variables may cost together, given the soft limit on the stack.
-fn system_limit(stack_bytes: Int) -> Int { (stack_bytes / 4).clamp(128 << 10, 6 << 20) }
+// The most that arguments and variables may cost together, given the soft limit on the stack. They
+// are kept on that stack, so half of a small one is left for the command to run in.
+fn system_limit(stack_bytes: Int) -> Int {
+  claim result <= stack_bytes / 2
+
+  min((stack_bytes / 4).clamp(128 << 10, 6 << 20), stack_bytes / 2)
+}
 
 // Returns the bytes that are left for names, beside the command's own words and its variables,
 // which are written as NAME=VALUE. It's negative if those are too large by themselves.

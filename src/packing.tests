@@ -35,6 +35,11 @@ test "the limit is a quarter of the stack, from 128 KiB to 6 MiB" {
   expect system_limit(1 << 62) == 6_291_456
 }
 
+test "half of a small stack is left for the command" {
+  expect system_limit(128 << 10) == 65_536
+  expect system_limit(64 << 10) == 32_768
+}
+
 test "the command and its variables take room from the names" {
   expect bytes_for_names(8 << 20, [name_of(5), name_of(100)]) == 2_097_152 - 10_496 - 14 - 109
 }

@@ -62,6 +62,8 @@ def culprits_are_found_among_a_million_names():
     assert saved("passed") == [name for name in names if name not in bad + pair]
 
 
+batches_are_full_and_accepted(100 * KIB, 50 * KIB)
+batches_are_full_and_accepted(128 * KIB, 64 * KIB)
 batches_are_full_and_accepted(256 * KIB, 128 * KIB)
 batches_are_full_and_accepted(8 * MIB, 2 * MIB, {b"BIG%d" % n: b"x" * 100_000 for n in range(15)})
 batches_are_full_and_accepted(8 * MIB, 2 * MIB, {b"LONG_NAME_%d" % n: b"" for n in range(2000)})
