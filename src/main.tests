@@ -1,5 +1,6 @@
 // These tests run the real main on a simulated machine.
 import exec { Script }
+import tasks
 import unix { SignalKind }
 import server/scenarios {
   CommandResult, check_concurrent, read_file, run_command, start_command, write_file,
@@ -328,18 +329,35 @@ fn is_rejected(batch: [Text]) -> Bool {
       and batch.any(name => name.starts_with("right")))
 }
 
-fn register_natures(given: [Text]) {
-  slow = Script { steps: [:sleep(1s), :stdout("fine\n")] }
-  for name in given {
-    if name.starts_with("slow") { Exec.register("check", slow, [name]) }
+// What `check` writes for these names, which tells the run from any other.
+fn output_for(batch: [Text]) -> Text { "<{batch.map(name => "{name};").join("")}>\n" }
+
+// Plays `check`. It writes a name at a time, so that runs which overlap could be mixed up.
+fn check_by_nature() -> u8 {
+  batch = Env.args().map(name => copy name.text())
+  for piece in ["<"] + batch.map(name => "{name};") + [">\n"] {
+    io.write_stdout(piece) catch _ { return 2 }
+    _ = unix.Stderr.write(piece.upper_ascii())
+    _ = tasks.sleep(if piece.starts_with("slow") { 1s } else { 1ms })
   }
 
-  for name in given {
-    if is_rejected([name]) { reject([name]) }
-    for other in given {
-      if name.starts_with("left") and other.starts_with("right") { reject([name, other]) }
-    }
+  if is_rejected(batch) { 1 } else { 0 }
+}
+
+// Narrowing begins at the first run that has a name which has already passed.
+fn count_before_narrowing(runs: [List<Text>]) -> Size {
+  var passed = Set<Text>()
+  for at, run in runs {
+    if run.any(name => passed.has(name)) { return at }
+    if not is_rejected(run) { passed.extend(run) }
   }
+
+  runs.size
+}
+
+fn fails_only_together(run: [Text], successes: [List<Text>]) -> Bool {
+  middle = run.size / 2
+  is_rejected(run) and successes.has(copy run[..middle]) and successes.has(copy run[middle..])
 }
 
 // The rules in NOTES.md, judged by the runs that the fake command saw.
@@ -349,9 +367,8 @@ test "the rules hold for any names, budget and number of jobs" (
   jobs: Small,
   max_names: Small,
 ) {
-  with_checker(() => {
+  scenarios.run(main, autostart: false, other_programs: _ => check_by_nature(), () => {
     given = List.filled_by(natures.size, index => "{natures[index]} {index}")
-    register_natures(given)
     repeats = if budget is some(runs) { "-r -b {runs}" } else { "" }
     result = run_command("{repeats} -P {jobs} -n {max_names} -l out check", input: given.join("\n"))
     runs = Exec.calls.filter(words => words[0] == "check").map(words => copy words[1..])
@@ -361,12 +378,32 @@ test "the rules hold for any names, budget and number of jobs" (
     expect failed == given.filter(name => is_rejected([name]) and runs.has([name]))
     expect passed.all(name => runs.any(run => run.has(name) and not is_rejected(run)))
     expect result.exit_code == if runs.any(run => is_rejected(run)) { 1 } else { 0 }
-    expect not result.stdout.contains("no good")
 
     expect runs.all(run => 1 <= run.size <= max_names)
     retries = runs.size - given.size.ceil_div(max_names)
     expect 0 <= retries <= (budget else 0)
     if budget is none { expect runs.join([]) == given }
+
+    // Each of the splitting's successes is printed whole and once, and nothing else is.
+    split_runs = runs[..count_before_narrowing(runs)]
+    successes = split_runs.filter(run => not is_rejected(run))
+    expect result.stdout.lines().map(line => "{line}\n").sorted()
+      == successes.map(run => output_for(run)).sorted()
+    expect successes.all(run => result.stderr.count(output_for(run).upper_ascii()) == 1)
+    expect given.all(name => result.stdout.count("{name};") <= 1)
+
+    // Exactly the batches whose halves both passed are reported, and their cause is never cleared.
+    joint = split_runs.filter(run => fails_only_together(run, successes))
+    expect result.stderr.count("both halves passed") == joint.size
+    for batch in joint {
+      ends = "from '{batch[0]}' to '{batch[batch.size - 1]}'"
+      expect result.stderr.contains("both halves passed: {batch.size} names {ends}\n")
+      expect not is_rejected(batch.filter(name => passed.has(name)))
+    }
+
+    for trial in runs[split_runs.size..] {
+      expect joint.any(batch => trial == batch.filter(name => trial.has(name)))
+    }
 
     // With budget to spare, every bad name is found, and only combinations are unresolved.
     if retries + 2 <= (budget else 0) {
