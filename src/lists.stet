@@ -8,12 +8,24 @@ import ./verdicts { Verdict, list_of }
 // The contents of each file. In `combinations`, an empty name ends each combination.
 pub data Lists { passed: List<u8>, failed: List<u8>, unresolved: List<u8>, combinations: List<u8> }
 
+// The names that have this verdict, in the order of the input.
+spec fn names_judged(all_names: [Name], verdicts: [Verdict], wanted: Verdict) -> [Name] {
+  range_list(0, verdicts.size)
+    .filter(at => verdicts.get(at) == wanted)
+    .map(at => all_names.get(at) else [])
+}
+
 pub fn Lists.new(
   all_names: [Name],
   verdicts: [Verdict],
   narrowings: [Narrowing],
   separator: Separator,
 ) -> Lists {
+  claim result.passed == names.written(names_judged(all_names, verdicts, :passed), separator)
+  claim result.failed == names.written(names_judged(all_names, verdicts, :failed), separator)
+  claim result.unresolved
+    == names.written(names_judged(all_names, verdicts, :unresolved), separator)
+
   var combinations = List<u8>()
   for narrowing in narrowings {
     for combination in narrowing.combinations {

@@ -3,7 +3,8 @@ import exec { Script }
 import tasks
 import unix { SignalKind }
 import server/scenarios {
-  CommandResult, check_concurrent, read_file, run_command, start_command, write_file,
+  CommandResult, check_concurrent, read_file, read_file_bytes, run_command, start_command,
+  write_file,
 }
 
 with scenarios
@@ -257,6 +258,27 @@ test "the lists are saved with the input's separator" {
     expect saved_lists() == "d\0|c\0|a a\0b\nb\0|a a\0b\nb\0\0"
     expect run_command("--lists out check", input: "d\n").exit_code == 0
     expect saved_lists() == "d\n|||"
+  })
+}
+
+test "any bytes reach the command and the lists unchanged" (
+  drawn: List<Name>,
+  separator: Separator,
+) {
+  var given = List<Name>(), input = List<u8>()
+  for name in drawn {
+    if name.is_empty() or name.has(0) or name.has(separator.byte) or given.has(name) { continue }
+    given.push(name)
+    input += name + [separator.byte]
+  }
+
+  if given.is_empty() { return }
+  with_checker(() => {
+    option = if separator is :nul { "-0" } else { "" }
+    expect run_command("{option} -l out check", input: input).exit_code == 0
+    expect Exec.calls.last() is some(words)
+      and words[1..].map(word => system.raw_name_bytes(word)) == given
+    expect read_file_bytes("out/passed") == input
   })
 }
 

@@ -82,6 +82,8 @@ pub fn judge(count: Size, runs: [Run], suspects: [Size]) -> List<Verdict> {
 
 // Returns the positions of the names in one of the three lists.
 pub fn list_of(verdicts: [Verdict], wanted: Verdict) -> List<Size> {
+  claim result.map(at => Int(at))
+    == range_list(0, verdicts.size).filter(at => verdicts.get(at) == wanted)
   claim every position, verdict in verdicts {
     result.count_of(position) == if verdict == wanted { 1 } else { 0 }
   }
