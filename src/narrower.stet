@@ -1,5 +1,5 @@
 // Shares what's left of the budget among the batches that are being narrowed, by turns.
-import ./narrowing { Narrowing }
+import ./narrowing { Narrowing, is_drawn_from }
 import ./packing { Batch }
 import ./splitting { Outcome }
 
@@ -13,8 +13,11 @@ pub type Narrower {
 // Some names to run, and the index of the narrowing that asked.
 pub data Trial { index: Size, positions: List<Size> }
 
+// The batches that are being narrowed.
+pub spec fn Narrower.batches(self) -> [Batch] { @narrowings.map(narrowing => narrowing.batch) }
+
 pub fn Narrower.new(joint_failures: [Batch], budget: Size) -> Narrower {
-  claim result.budget_left == budget
+  claim result.budget_left == budget and result.batches() == joint_failures
 
   var ready = Deque<Size>()
   for index in 0..joint_failures.size { ready.push_back(index) }
@@ -28,6 +31,12 @@ pub fn Narrower.new(joint_failures: [Batch], budget: Size) -> Narrower {
 // Returns a trial to run. Pass its index to `finish` when it has ended.
 pub fn Narrower.next(edit self) -> Trial? {
   claim @budget_left == old @budget_left - if result is none { 0 } else { 1 }
+  claim @narrowings == old @narrowings
+  claim if result is some(trial) {
+    @narrowings.get(trial.index) is some(narrowing)
+      and narrowing.next_run() == trial.positions
+      and is_drawn_from(trial.positions, narrowing.batch)
+  }
 
   if @budget_left == 0 { return none }
   index = try @ready.pop_front()
@@ -41,7 +50,8 @@ pub fn Narrower.next(edit self) -> Trial? {
 // Records how a trial ended, and returns the combination that it completed, if any. A narrowing
 // whose trial had no outcome goes no further.
 pub fn Narrower.finish(edit self, index: Size, outcome: Outcome) -> List<Size>? {
-  claim @budget_left == old @budget_left
+  claim @budget_left == old @budget_left and @batches() == (old self).batches()
+  claim if outcome is :unknown { identical(self, old self) }
 
   if outcome is :unknown { return none }
   edit narrowing = @narrowings[index]
@@ -53,5 +63,11 @@ pub fn Narrower.finish(edit self, index: Size, outcome: Outcome) -> List<Size>? 
 
 // The names that can't be called passed, although their halves did pass.
 pub fn Narrower.suspects(self) -> List<Size> {
-  @narrowings.flat_map(narrowing => narrowing.combinations.join([]) + narrowing.undecided())
+  claim every position: Size {
+    result.has(position) == any narrowing in @narrowings {
+      narrowing.batch.has(position) and not narrowing.has_cleared(position)
+    }
+  }
+
+  @narrowings.flat_map(narrowing => narrowing.uncleared())
 }

@@ -10,7 +10,8 @@ data Piece { start: Size, width: Size } where width >= 1
 
 type Stage = checking | shrinking(Piece) | done
 
-// `suspects` and the rest hold positions of names. `failures` has the runs that failed, for proofs.
+// `suspects` and the rest hold positions of names. Once it's done, `suspects` has those that were
+// cleared. `failures` and `passes` have the runs so far, for proofs.
 pub type Narrowing {
   pub readonly batch: Batch,
   stage: Stage = :checking,
@@ -18,6 +19,7 @@ pub type Narrowing {
   set_aside: List<Size> = [],
   pub readonly combinations: List<List<Size>> = [],
   failures: ProofOnly<List<List<Size>>> = proof_only([]),
+  passes: ProofOnly<List<List<Size>>> = proof_only([]),
 }
   // A combination is exactly the names of a run that failed, and never just one name.
   claim every combination in @combinations { combination.size >= 2 and @failures.has(combination) }
@@ -25,14 +27,51 @@ pub type Narrowing {
   claim if @stage is :shrinking(piece) { can_leave_out(piece, @suspects.size) }
   claim if @stage is :checking { @suspects.size >= 2 }
 
+  // Each name of the batch is in exactly one place, and no other name is in any.
+  claim every position: Size {
+    @suspects.count_of(position)
+        + @set_aside.count_of(position)
+        + @combinations.sum(combination => combination.count_of(position))
+      == if @batch.has(position) { 1 } else { 0 }
+  }
+
+  claim @stage is :shrinking(_) or @set_aside.is_empty()
+  claim if @stage is :done { @suspects.size <= 1 or @passes.has(@suspects) }
+
+// Whether these are names of the batch, each just once.
+pub spec fn is_drawn_from(positions: [Size], batch: Batch) -> Bool {
+  every position: Size {
+    positions.count_of(position) <= if batch.has(position) { 1 } else { 0 }
+  }
+}
+
+// The batch's names that are in no combination.
+spec fn Narrowing.is_left_over(self, position: Size) -> Bool {
+  @batch.has(position) and every combination in @combinations { not combination.has(position) }
+}
+
+// Whether the name is in no combination, and all such names passed together, or it's the only one.
+pub spec fn Narrowing.has_cleared(self, position: Size) -> Bool {
+  @stage is :done
+    and @is_left_over(position)
+    and ((every other: Size { other == position or not @is_left_over(other) })
+      or any run in @passes {
+        every other: Size { run.has(other) == @is_left_over(other) }
+      })
+}
+
 pub fn Narrowing.new(batch: Batch) -> Narrowing {
   require batch.size() >= 2
+  claim result.batch == batch and result.failures.is_empty() and result.passes.is_empty()
 
   Narrowing { batch, suspects: List.filled_by(batch.size(), index => Size(batch.start + index)) }
 }
 
 // Returns the names to run next, or none if there's no more to find out.
 pub fn Narrowing.next_run(self) -> List<Size>? {
+  claim (result is none) == @is_done()
+  claim if result is some(positions) { positions.size >= 2 and is_drawn_from(positions, @batch) }
+
   match @stage {
     :checking => copy @suspects
     :shrinking(piece) => @suspects[..piece.start] + @suspects[piece.end(@suspects.size)..]
@@ -45,10 +84,18 @@ pub fn Narrowing.record(edit self, has_failed: Bool) {
   require @stage is not :done
   claim if (old self).next_run() is some(tried) {
     @failures == if has_failed { old @failures + [tried] } else { old @failures }
+      and @passes == if has_failed { old @passes } else { old @passes + [tried] }
   }
 
+  claim @batch == old @batch and (old @combinations).is_prefix_of(@combinations)
+
   tried = @next_run() else panic("there's a run until it's done")
-  if has_failed { @failures = proof_only(@failures + [tried]) }
+  if has_failed {
+    @failures = proof_only(@failures + [tried])
+  } else {
+    @passes = proof_only(@passes + [tried])
+  }
+
   from_piece = match @stage {
     :checking if has_failed => Piece { start: 0, width: @suspects.size.ceil_div(4) }
     :checking | :done => {
@@ -82,10 +129,13 @@ fn can_leave_out(piece: Piece, count: Size) -> Bool {
 
 // Returns the first piece to try, from this one on, or none when single names have all been tried.
 fn first_to_leave_out(first: Piece, count: Size) -> Piece? {
+  claim terminates
   claim if result is some(found) { can_leave_out(found, count) }
 
   var piece = first
   while not can_leave_out(piece, count) {
+    decreases (piece.width, max(count - piece.start, 0))
+
     if piece.start < count {
       piece.start = piece.end(count)
     } else if piece.width > 1 {
@@ -103,6 +153,32 @@ pub fn Narrowing.is_done(self) -> Bool { @stage is :done }
 // The names that aren't in a combination, but haven't been cleared either, in the input's order.
 pub fn Narrowing.undecided(self) -> List<Size> {
   if @is_done() { [] } else { (@suspects + @set_aside).sorted() }
+}
+
+// The names that can't be called passed, although their halves did pass.
+pub fn Narrowing.uncleared(self) -> List<Size> {
+  claim every position: Size {
+    result.has(position) == (@batch.has(position) and not @has_cleared(position))
+  }
+
+  combined = @combinations.flat_map(combination => copy combination)
+  prove every position: Size {
+    combined.count_of(position) == @combinations.sum(combination => combination.count_of(position))
+  }
+
+  prove every position: Size {
+    combined.has(position) == any combination in @combinations { combination.has(position) }
+  }
+
+  prove every position: Size {
+    @is_left_over(position) == (@suspects.has(position) or @set_aside.has(position))
+  }
+
+  prove if @is_done() {
+    every position in @suspects { @has_cleared(position) }
+  }
+
+  combined + @undecided()
 }
 
 // The fewest names that are known to fail together, if the search stopped while shrinking them.
