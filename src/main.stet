@@ -1,5 +1,6 @@
 // culprit [OPTIONS] COMMAND [ARGUMENT...]
 import cli
+import exec
 import io
 import sockets
 import system
@@ -13,6 +14,9 @@ import ./report
 import ./session { Session }
 import ./splitting { Splitter }
 import ./verdicts
+
+// Commands are started in one place, so the claims about their number and size cover them all.
+claim never uses exec.start except [pool.Pool.start]
 
 const default_budget = 1000
 
@@ -109,6 +113,16 @@ fn advice(options: Options, splitter: Splitter, narrower: Narrower) -> Str? {
 
 // Narrowing comes last, so that it never spends runs that could have isolated a bad name.
 fn search(all_names: [Name], edit session: Session, edit splitter: Splitter) -> Narrower {
+  // Splitting and narrowing share one budget.
+  claim if succeeds {
+    exec.start.calls.size <= splitter.packed.size + splitter.budget
+  }
+
+  claim splitter.packed == old splitter.packed and splitter.budget == old splitter.budget
+
+  // Every batch whose halves both passed is narrowed, and no other.
+  claim result.batches() == verdicts.joint_failures(splitter.runs)
+
   session.split(all_names, edit splitter)
   var narrower = Narrower.new(verdicts.joint_failures(splitter.runs), splitter.budget_left())
   session.narrow(all_names, edit narrower)
@@ -116,6 +130,12 @@ fn search(all_names: [Name], edit session: Session, edit splitter: Splitter) -> 
 }
 
 fn run(options: Options) -> Ending {
+  // Beyond one run of each packed batch, the command is started no more often than the budget
+  // allows.
+  claim not exec.start called or any packing.pack(_, _) returned batches {
+    exec.start.calls.size <= batches.size + options.retry_budget()
+  }
+
   folder = options.lists?.path()
   if folder is some(path) {
     lists.prepare(path) catch e { fail CannotStart { message: "can't save the lists: {e}" } }

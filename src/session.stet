@@ -24,6 +24,9 @@ pub fn Session.new(checker: Checker) -> Session { Session { checker } }
 
 // Runs batches until the splitter has no more.
 pub fn Session.split(edit self, names: [Name], edit splitter: Splitter) {
+  claim exec.start.calls.size == splitter.started() - (old splitter).started()
+  claim splitter.packed == old splitter.packed and splitter.budget == old splitter.budget
+
   var pool = Pool<Batch>.new(@checker)
   loop {
     while @may_start() and pool.has_room() and splitter.next() is some(batch) {
@@ -45,6 +48,9 @@ pub fn Session.split(edit self, names: [Name], edit splitter: Splitter) {
 // Runs trials until the narrower has no more. The output of one that passes is dropped, since its
 // names' output was printed when their halves passed.
 pub fn Session.narrow(edit self, names: [Name], edit narrower: Narrower) {
+  claim exec.start.calls.size == old narrower.budget_left - narrower.budget_left
+  claim narrower.batches() == (old narrower).batches()
+
   var pool = Pool<Size>.new(@checker), last_failures = Map<Size, Ended<Size>>()
   loop {
     while @may_start() and pool.has_room() and narrower.next() is some(trial) {

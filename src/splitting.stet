@@ -32,8 +32,8 @@ spec fn is_part_of_one(part: Batch, batches: [Batch]) -> Bool {
 // A command that isn't safe to repeat has a budget of 0. `waiting` is a stack, so that a failure is
 // followed down to its names before the budget is spread over other batches.
 pub type Splitter {
-  packed: List<Batch>,
-  budget: Size,
+  pub readonly packed: List<Batch>,
+  pub readonly budget: Size,
   pub readonly retries: Size = 0,
   pub readonly waiting: List<Batch>,
   running: List<Batch> = [],
@@ -42,6 +42,7 @@ pub type Splitter {
   // Beyond one run of each packed batch, there are no more runs than the budget allows.
   claim @waiting.size + @running.size + @runs.size == @packed.size + @retries
   claim @retries <= @budget
+  claim every method { @packed == old @packed and @budget == old @budget }
   claim every run in @runs {
     if run.was_split { run.outcome is :failed and @budget > 0 }
   }
@@ -57,10 +58,13 @@ pub type Splitter {
   claim every batch in @running { is_part_of_one(batch, @packed) }
 
 pub fn Splitter.new(packed: [Batch], budget: Size) -> Splitter {
-  claim result.packed == packed and result.budget == budget and result.runs.is_empty()
+  claim result.packed == packed and result.budget == budget and result.started() == 0
 
   Splitter { packed: copy packed, budget, waiting: packed.reversed() }
 }
+
+// How many batches have been handed out.
+pub spec fn Splitter.started(self) -> Int { @running.size + @runs.size }
 
 pub fn Splitter.budget_left(self) -> Size { @budget - @retries }
 
