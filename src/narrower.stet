@@ -1,6 +1,6 @@
 // Shares what's left of the budget among the batches that are being narrowed, by turns.
-import ./narrowing { Narrowing, is_drawn_from }
-import ./packing { Batch }
+import ./narrowing { Narrowing }
+import ./packing { Batch, is_drawn_from }
 import ./splitting { Outcome }
 
 // `ready` has the indexes of the narrowings that are waiting for their next run.

@@ -3,7 +3,7 @@
 // The batch is run again, in case the failure was chance. Then pieces of it are left out in turn,
 // each half the size of the last, and stay out if the rest still fails. The names that remain are a
 // combination. All the others then start over, since they may hold another.
-import ./packing { Batch }
+import ./packing { Batch, is_drawn_from }
 
 // The piece of the suspects that the next run leaves out.
 data Piece { start: Size, width: Size } where width >= 1
@@ -37,13 +37,6 @@ pub type Narrowing {
 
   claim @stage is :shrinking(_) or @set_aside.is_empty()
   claim if @stage is :done { @suspects.size <= 1 or @passes.has(@suspects) }
-
-// Whether these are names of the batch, each just once.
-pub spec fn is_drawn_from(positions: [Size], batch: Batch) -> Bool {
-  every position: Size {
-    positions.count_of(position) <= if batch.has(position) { 1 } else { 0 }
-  }
-}
 
 // The batch's names that are in no combination.
 spec fn Narrowing.is_left_over(self, position: Size) -> Bool {

@@ -32,9 +32,21 @@ fn system_limit(stack_bytes: Int) -> Int {
   min((stack_bytes / 4).clamp(128 << 10, 6 << 20), stack_bytes / 2)
 }
 
+// Whether execve accepts these arguments and variables, with 10 KB to spare for the program's path.
+pub spec fn is_within_limit(cost: Int, stack_bytes: Int) -> Bool {
+  needed = cost + 10_240
+  (needed <= 131_072 or 4 * needed <= stack_bytes)
+    and needed <= 6_291_456
+    and 2 * needed <= stack_bytes
+}
+
 // Returns the bytes that are left for names, beside the command's own words and its variables,
 // which are written as NAME=VALUE. It's negative if those are too large by themselves.
 pub fn bytes_for_names(stack_bytes: Int, words_and_variables: [List<u8>]) -> Int {
+  claim if stack_bytes >= 0 {
+    is_within_limit(result + total_cost(words_and_variables), stack_bytes)
+  }
+
   system_limit(stack_bytes) - headroom - words_and_variables.sum(word => cost(word))
 }
 
@@ -45,12 +57,28 @@ pub fn Room.can_hold(self, name: [u8]) -> Bool {
   name.size <= max_name_bytes and cost(name) <= @bytes
 }
 
-spec fn total_cost(names: [Name]) -> Int { names.sum(name => name.size + 9) }
+pub spec fn total_cost(names: [Name]) -> Int { names.sum(name => name.size + 9) }
 
-spec fn fits(batch: Batch, names: [Name], room: Room) -> Bool {
-  batch.end <= names.size
-    and total_cost(names[batch.start..batch.end]) <= room.bytes
-    and (if room.names is some(most) { batch.size() <= most } else { true })
+// Whether one run may be given these names.
+pub spec fn Room.holds(self, names: [Name]) -> Bool {
+  total_cost(names) <= @bytes
+    and (if @names is some(most) { names.size <= most } else { true })
+    and every name in names { name.size < 131_072 }
+}
+
+pub spec fn fits(batch: Batch, names: [Name], room: Room) -> Bool {
+  batch.end <= names.size and room.holds(names[batch.start..batch.end])
+}
+
+// Whether these are names of the batch, each just once.
+pub spec fn is_drawn_from(positions: [Size], batch: Batch) -> Bool {
+  every position: Size {
+    positions.count_of(position) <= if batch.has(position) { 1 } else { 0 }
+  }
+}
+
+pub spec fn names_at(positions: [Size], names: [Name]) -> [Name] {
+  positions.map(position => names.get(position) else [])
 }
 
 // How many of the batches have the name at this position.
@@ -98,4 +126,36 @@ fn fullest_batch(names: [Name], start: Size, room: Room) -> Batch {
   }
 
   Batch { start, end }
+}
+
+pub proof fn a_part_fits(part: Batch, whole: Batch, names: [Name], room: Room) {
+  require fits(whole, names, room) and whole.start <= part.start and part.end <= whole.end
+  claim fits(part, names, room)
+}
+
+pub proof fn a_selection_fits(positions: [Size], batch: Batch, names: [Name], room: Room) {
+  require fits(batch, names, room) and is_drawn_from(positions, batch)
+  claim room.holds(names_at(positions, names))
+
+  a_selection_is_no_larger(positions, names, batch.start, batch.end)
+}
+
+// By induction on `end`: the name just before it is picked once or not at all.
+proof fn a_selection_is_no_larger(positions: [Size], names: [Name], start: Int, end: Int) {
+  require 0 <= start <= end <= names.size
+  require every position: Size {
+    positions.count_of(position) <= if start <= position < end { 1 } else { 0 }
+  }
+
+  claim positions.size <= end - start
+  claim total_cost(names_at(positions, names)) <= total_cost(names[start..end])
+  decreases end - start
+
+  if start == end {
+    if positions.first() is some(first) { prove positions.count_of(first) > 0 }
+  } else if positions.find(Size(end - 1)) is some(at) {
+    a_selection_is_no_larger(positions.without(at), names, start, end - 1)
+  } else {
+    a_selection_is_no_larger(positions, names, start, end - 1)
+  }
 }
