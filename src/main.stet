@@ -8,8 +8,8 @@ import unix
 import ./lists { Lists }
 import ./names { Name, NulInLines, Separator }
 import ./narrower { Narrower }
-import ./packing { NameCount, Room }
-import ./pool { Checker, JobCount }
+import ./packing { NameCount, Room, fits, total_cost }
+import ./pool { Checker, JobCount, raw }
 import ./report
 import ./session { Session }
 import ./splitting { Splitter }
@@ -86,10 +86,25 @@ fn soft_limit(resource: unix.Resource) -> Int {
   soft
 }
 
+// The environment, as NAME=VALUE.
+fn variables() -> List<Text> {
+  Env.names().filter_map(name => "{name}={try Env.get_any(name)}")
+}
+
+// Whether Linux accepts words of this cost, given the limit and the variables that were read.
+spec fn system_accepts(cost: Int) -> Bool {
+  any soft_limit(resource) returned stack {
+    resource is :stack and any variables() returned environment {
+      packing.is_within_limit(cost + total_cost(raw(environment)), stack)
+    }
+  }
+}
+
 // Measures what the command's own words and its variables leave of the system's limit.
 fn bytes_for_names(checker: Checker) -> Int {
-  variables = Env.names().filter_map(name => "{name}={try Env.get_any(name)}")
-  words = [checker.program] + checker.arguments + variables
+  claim if succeeds { system_accepts(result + total_cost(checker.own_words())) }
+
+  words = [checker.program] + checker.arguments + variables()
   packing.bytes_for_names(soft_limit(:stack), words.map(word => system.raw_name_bytes(word)))
 }
 
@@ -120,11 +135,29 @@ fn search(all_names: [Name], edit session: Session, edit splitter: Splitter) -> 
 
   claim splitter.packed == old splitter.packed and splitter.budget == old splitter.budget
 
+  // Every run fits any room that the packed batches do.
+  claim before exec.start(command, _) {
+    command.words().is_empty() or every room: Room {
+      if every batch in old splitter.packed { fits(batch, all_names, room) } {
+        total_cost(raw(command.words()))
+          <= total_cost((old session.checker).own_words()) + room.bytes
+      }
+    }
+  }
+
   // Every batch whose halves both passed is narrowed, and no other.
   claim result.batches() == verdicts.joint_failures(splitter.runs)
 
   session.split(all_names, edit splitter)
   var narrower = Narrower.new(verdicts.joint_failures(splitter.runs), splitter.budget_left())
+  prove every room: Room {
+    if every batch in splitter.packed { fits(batch, all_names, room) } {
+      every batch in narrower.batches() { fits(batch, all_names, room) }
+    }
+  } by {
+    splitting.what_ran_fits(splitter, all_names, room)
+  }
+
   session.narrow(all_names, edit narrower)
   narrower
 }
@@ -134,6 +167,11 @@ fn run(options: Options) -> Ending {
   // allows.
   claim not exec.start called or any packing.pack(_, _) returned batches {
     exec.start.calls.size <= batches.size + options.retry_budget()
+  }
+
+  // No run is larger than the system's limit.
+  claim before exec.start(command, _) {
+    command.words().is_empty() or system_accepts(total_cost(raw(command.words())))
   }
 
   folder = options.lists?.path()

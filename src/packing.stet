@@ -43,9 +43,7 @@ pub spec fn is_within_limit(cost: Int, stack_bytes: Int) -> Bool {
 // Returns the bytes that are left for names, beside the command's own words and its variables,
 // which are written as NAME=VALUE. It's negative if those are too large by themselves.
 pub fn bytes_for_names(stack_bytes: Int, words_and_variables: [List<u8>]) -> Int {
-  claim if stack_bytes >= 0 {
-    is_within_limit(result + total_cost(words_and_variables), stack_bytes)
-  }
+  claim is_within_limit(result + total_cost(words_and_variables), stack_bytes)
 
   system_limit(stack_bytes) - headroom - words_and_variables.sum(word => cost(word))
 }

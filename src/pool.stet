@@ -21,13 +21,18 @@ pub fn most_jobs(open_files: Int) -> JobCount {
   max((open_files - kept_for_itself) / 5, 1)
 }
 
+// The bytes that the kernel is given for these words.
+pub spec fn raw(words: [Text]) -> [List<u8>] { words.map(word => system.raw_name_bytes(word)) }
+
+pub spec fn Checker.own_words(self) -> [List<u8>] { raw([@program] + @arguments) }
+
 pub data Output { stdout: Spool, stderr: Spool }
 
 pub data Ended<K> { key: K, status: exec.ExitStatus, output: Output }
 
 // Each run has a key of the caller's, which no other that's still running may share.
 pub type Pool<K: Key> {
-  checker: Checker,
+  pub readonly checker: Checker,
   children: Children<K>,
   outputs: Map<K, Output>,
   is_stopping: Bool = false,
@@ -42,6 +47,12 @@ pub fn Pool.has_room<K: Key>(self) -> Bool { @outputs.size < @checker.jobs }
 // If the command can't be started, `next_ended` says so.
 pub fn Pool.start<K: Key + Copy>(edit self, key: K, names: [Name]) {
   from key
+
+  // The names reach the command byte for byte, after its own arguments. A command has no words if
+  // std refuses it, and then nothing is run.
+  claim before exec.start(command, _) {
+    command.words().is_empty() or raw(command.words()) == (old @checker).own_words() + names
+  }
 
   arguments = @checker.arguments + names.map(name => system.decode_file_name(name))
   options = exec.Start { input: :discard, output: :pipe, error: :pipe, group: :new_group }

@@ -6,7 +6,7 @@ import tasks
 import unix
 import ./names { Name }
 import ./narrower { Narrower }
-import ./packing { Batch }
+import ./packing { Batch, Room, fits }
 import ./pool { Checker, Ended, Output, Pool }
 import ./report
 import ./splitting { Outcome, Splitter }
@@ -15,7 +15,7 @@ import ./spool { Spool }
 // `troubles` are failures of this program's own, such as lost output. After one, no new run starts,
 // but those under way may finish, since the command may not be safe to interrupt.
 pub type Session {
-  checker: Checker,
+  pub readonly checker: Checker,
   pub readonly run_count: Size = 0,
   pub readonly troubles: List<Text> = [],
 }
@@ -26,6 +26,11 @@ pub fn Session.new(checker: Checker) -> Session { Session { checker } }
 pub fn Session.split(edit self, names: [Name], edit splitter: Splitter) {
   claim exec.start.calls.size == splitter.started() - (old splitter).started()
   claim splitter.packed == old splitter.packed and splitter.budget == old splitter.budget
+  claim before Pool<Batch>.start(pool, _, given) {
+    pool.checker == old @checker and every room: Room {
+      if every packed in old splitter.packed { fits(packed, names, room) } { room.holds(given) }
+    }
+  }
 
   var pool = Pool<Batch>.new(@checker)
   loop {
@@ -50,11 +55,26 @@ pub fn Session.split(edit self, names: [Name], edit splitter: Splitter) {
 pub fn Session.narrow(edit self, names: [Name], edit narrower: Narrower) {
   claim exec.start.calls.size == old narrower.budget_left - narrower.budget_left
   claim narrower.batches() == (old narrower).batches()
+  claim before Pool<Size>.start(pool, _, given) {
+    pool.checker == old @checker and every room: Room {
+      if every batch in (old narrower).batches() { fits(batch, names, room) } { room.holds(given) }
+    }
+  }
 
   var pool = Pool<Size>.new(@checker), last_failures = Map<Size, Ended<Size>>()
   loop {
     while @may_start() and pool.has_room() and narrower.next() is some(trial) {
-      pool.start(trial.index, trial.positions.map(position => names[position]))
+      given = trial.positions.map(position => names[position])
+      spec batch = narrower.narrowings[trial.index].batch
+      prove given == packing.names_at(trial.positions, names)
+      prove (old narrower).batches()[trial.index] == batch
+      prove every room: Room {
+        if fits(batch, names, room) { room.holds(given) }
+      } by {
+        packing.a_selection_fits(trial.positions, batch, names, room)
+      }
+
+      pool.start(trial.index, given)
     }
 
     ended = pool.next_ended() else break

@@ -1,5 +1,6 @@
 // Decides which batch runs next, and splits those that fail into halves while the budget lasts.
-import ./packing { Batch, holders }
+import ./names { Name }
+import ./packing { Batch, Room, fits, holders }
 
 // `unknown` is for a run that couldn't start or was interrupted, which says nothing of its names.
 pub type Outcome = passed | failed | unknown
@@ -56,6 +57,7 @@ pub type Splitter {
   // What runs is never larger than what was packed.
   claim every batch in @waiting { is_part_of_one(batch, @packed) }
   claim every batch in @running { is_part_of_one(batch, @packed) }
+  claim every run in @runs { is_part_of_one(run.batch, @packed) }
 
 pub fn Splitter.new(packed: [Batch], budget: Size) -> Splitter {
   claim result.packed == packed and result.budget == budget and result.started() == 0
@@ -114,4 +116,9 @@ pub proof fn nothing_is_done_twice(splitter: Splitter, position: Int) {
   claim if splitter.budget == 0 {
     splitter.runs.count(run => run.batch.has(position)) + holders(splitter.running, position) <= 1
   }
+}
+
+pub proof fn what_ran_fits(splitter: Splitter, names: [Name], room: Room) {
+  require every batch in splitter.packed { fits(batch, names, room) }
+  claim every run in splitter.runs { fits(run.batch, names, room) }
 }
