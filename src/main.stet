@@ -18,6 +18,9 @@ import ./verdicts
 // Commands are started in one place, so the claims about their number and size cover them all.
 claim never uses exec.start except [pool.Pool.start]
 
+// Apart from --help, standard output has only what's passed on from a run.
+claim never uses Stdout except [Session.pass_on, cli.read, cli.report]
+
 const default_budget = 1000
 
 // After a signal, this is ample for the runs to be stopped and for their output to be written.

@@ -52,6 +52,9 @@ pub fn Narrower.next(edit self) -> Trial? {
 pub fn Narrower.finish(edit self, index: Size, outcome: Outcome) -> List<Size>? {
   claim @budget_left == old @budget_left and @batches() == (old self).batches()
   claim if outcome is :unknown { identical(self, old self) }
+  claim before Narrowing.record(narrowing, has_failed) {
+    (old @narrowings).get(index) == narrowing and has_failed == (outcome is not :passed)
+  }
 
   if outcome is :unknown { return none }
   edit narrowing = @narrowings[index]

@@ -22,6 +22,12 @@ pub type Session {
 
 pub fn Session.new(checker: Checker) -> Session { Session { checker } }
 
+// Only exit code 0 is a success, and only a command that ran to its own end can have failed.
+spec fn is_fair(outcome: Outcome, status: exec.ExitStatus) -> Bool {
+  (outcome is :passed) == (status is :exited(0))
+    and (outcome is not :failed or status is :exited(_) | :killed(_))
+}
+
 // Runs batches until the splitter has no more.
 pub fn Session.split(edit self, names: [Name], edit splitter: Splitter) {
   claim exec.start.calls.size == splitter.started() - (old splitter).started()
@@ -32,9 +38,31 @@ pub fn Session.split(edit self, names: [Name], edit splitter: Splitter) {
     }
   }
 
+  // A batch is run with its own names, and is judged by how that run ended.
+  claim before Pool<Batch>.start(_, batch, given) {
+    batch.end <= names.size and given == names[batch.start..batch.end]
+  }
+
+  claim before Splitter.finish(_, batch, outcome) {
+    last Session.note_end(_, status) returned _
+      and is_fair(outcome, status)
+      and any Pool<Batch>.next_ended(_) returned some(ended) {
+        ended.key == batch and ended.status == status
+      }
+  }
+
+  // Only a success is printed.
+  claim before io.write_stdout(_) {
+    last Splitter.finish(_, _, outcome) returned _ and outcome is :passed
+  }
+
   var pool = Pool<Batch>.new(@checker)
   loop {
+    invariant exec.start.calls.size == splitter.started() - (old splitter).started()
+
     while @may_start() and pool.has_room() and splitter.next() is some(batch) {
+      invariant exec.start.calls.size == splitter.started() - (old splitter).started()
+
       pool.start(batch, names[batch.start..batch.end])
     }
 
@@ -61,9 +89,30 @@ pub fn Session.narrow(edit self, names: [Name], edit narrower: Narrower) {
     }
   }
 
+  // A trial is run with its own names, and is judged by how that run ended.
+  claim before Pool<Size>.start(_, index, given) {
+    last Narrower.next(_) returned some(trial)
+      and index == trial.index
+      and given == packing.names_at(trial.positions, names)
+  }
+
+  claim before Narrower.finish(_, index, outcome) {
+    last Session.note_end(_, status) returned _
+      and is_fair(outcome, status)
+      and any Pool<Size>.next_ended(_) returned some(ended) {
+        ended.key == index and ended.status == status
+      }
+  }
+
+  claim never uses Stdout
+
   var pool = Pool<Size>.new(@checker), last_failures = Map<Size, Ended<Size>>()
   loop {
+    invariant exec.start.calls.size == old narrower.budget_left - narrower.budget_left
+
     while @may_start() and pool.has_room() and narrower.next() is some(trial) {
+      invariant exec.start.calls.size == old narrower.budget_left - narrower.budget_left
+
       given = trial.positions.map(position => names[position])
       spec batch = narrower.narrowings[trial.index].batch
       prove given == packing.names_at(trial.positions, names)
@@ -98,8 +147,7 @@ fn Session.may_start(self) -> Bool { @troubles.is_empty() and not tasks.is_cance
 
 // Only the command's own ending says anything about the names that it was given.
 fn outcome_of(status: exec.ExitStatus) -> Outcome {
-  claim (result is :passed) == (status is :exited(0))
-  claim if result is :failed { status is :exited(_) | :killed(_) }
+  claim is_fair(result, status)
 
   match status {
     :exited(0) => :passed
@@ -129,6 +177,8 @@ fn is_caught_in_our_stop(status: exec.ExitStatus) -> Bool {
 }
 
 fn Session.note_end(edit self, status: exec.ExitStatus) -> Outcome {
+  claim is_fair(result, status)
+
   outcome = if is_caught_in_our_stop(status) { Outcome.unknown } else { outcome_of(status) }
   if status is not :not_runnable | :failed(_) { @run_count += 1 }
   if outcome is :unknown and not tasks.is_canceled() {
