@@ -261,6 +261,27 @@ test "the lists are saved with the input's separator" {
   })
 }
 
+test "every bad name and combination is reported and saved, however many a batch has" {
+  with_checker(() => {
+    for together in ["a c", "b d", "e h", "i", "j"] {
+      reject(together.words().map(word => copy word))
+    }
+
+    result = run_command("-r -n 4 -l out check", input: "a b c d e f g h i j k".replace(" ", "\n"))
+    expect result.stderr.ends_with(said([
+      "culprit: failed alone: i",
+      "culprit: failed alone: j",
+      "culprit: failed, but both halves passed: 4 names from a to d",
+      "culprit:   unresolved (fail together): b d",
+      "culprit:   unresolved (fail together): a c",
+      "culprit: failed, but both halves passed: 4 names from e to h",
+      "culprit:   unresolved (fail together): e h",
+      "culprit: 11 names in 21 runs: 3 passed, 2 failed, 6 unresolved",
+    ]))
+    expect saved_lists().replace("\n", " ") == "f g k |i j |a b c d e h |b d  a c  e h  "
+  })
+}
+
 test "any bytes reach the command and the lists unchanged" (
   drawn: List<Name>,
   separator: Separator,
@@ -288,6 +309,15 @@ test "nothing runs if the lists couldn't be saved" {
     result = run_command("--lists out check", input: "a\n")
     expect result.exit_code == 2 and result.stderr.starts_with("culprit: can't save the lists")
     expect not Exec.calls.any(words => words[0] == "check")
+  })
+}
+
+test "lists that can't be saved at the end are trouble, though every name passed" {
+  with_checker(() => {
+    write_file("out/failed/in-the-way", "")
+    result = run_command("--lists out check", input: "a\n")
+    expect result.exit_code == 2 and result.stderr.starts_with("culprit: can't save the lists")
+    expect result.stdout == "fine\n" and read_file("out/passed") is none
   })
 }
 
@@ -382,13 +412,14 @@ fn fails_only_together(run: [Text], successes: [List<Text>]) -> Bool {
   is_rejected(run) and successes.has(copy run[..middle]) and successes.has(copy run[middle..])
 }
 
+// What's shown for a failure that was isolated: the names, and all that their own run wrote.
+fn failure_of(batch: [Text]) -> Text {
+  output = output_for(batch)
+  "culprit: '{batch.join("' '")}': exit code 1\n{output}{output.upper_ascii()}"
+}
+
 // The rules in NOTES.md, judged by the runs that the fake command saw.
-test "the rules hold for any names, budget and number of jobs" (
-  natures: Natures,
-  budget: u8?,
-  jobs: Small,
-  max_names: Small,
-) {
+fn expect_rules(natures: [Nature], budget: u8?, jobs: Small, max_names: Small) {
   scenarios.run(main, autostart: false, other_programs: _ => check_by_nature(), () => {
     given = List.filled_by(natures.size, index => "{natures[index]} {index}")
     repeats = if budget is some(runs) { "-r -b {runs}" } else { "" }
@@ -427,6 +458,21 @@ test "the rules hold for any names, budget and number of jobs" (
       expect joint.any(batch => trial == batch.filter(name => trial.has(name)))
     }
 
+    // The report has each bad name and each combination that was saved, with its own run's output.
+    expect result.stderr.count("failed alone") == failed.size
+    for name in failed {
+      expect result.stderr.contains("failed alone: '{name}'\n")
+      expect result.stderr.contains(failure_of([name]))
+    }
+
+    combinations = saved("combinations").split_where(name => name == "").filter(one => one.size > 0)
+    expect result.stderr.count("(fail together)") == combinations.size
+    for combination in combinations {
+      expect is_rejected(combination) and combination.all(name => unresolved.has(name))
+      expect result.stderr.contains("(fail together): '{combination.join("' '")}'\n")
+      expect result.stderr.contains(failure_of(combination))
+    }
+
     // With budget to spare, every bad name is found, and only combinations are unresolved.
     if retries + 2 <= (budget else 0) {
       expect failed == given.filter(name => is_rejected([name]))
@@ -434,4 +480,31 @@ test "the rules hold for any names, budget and number of jobs" (
       expect unresolved.all(name => name.starts_with("left") or name.starts_with("right"))
     }
   })
+}
+
+test "the rules hold for any names, budget and number of jobs" (
+  natures: Natures,
+  budget: u8?,
+  jobs: Small,
+  max_names: Small,
+) {
+  expect_rules(natures, budget, jobs, max_names)
+}
+
+// Generated names seldom make two joint failures, or a budget that ends partway through one.
+test "the rules hold wherever the budget ends, with several joint failures under way" {
+  natures: List<Nature> = [
+    :left,
+    :slow,
+    :good,
+    :right,
+    :good,
+    :right,
+    :left,
+    :good,
+    :bad,
+    :slow,
+    :bad,
+  ]
+  expect_rules(natures, u8(each(0..=24)), jobs: each(1, 3), max_names: 4)
 }

@@ -8,6 +8,12 @@ test "a name is shown on one line, in a form that a shell reads back" {
   expect quoted([0x1b, '[', 0xff]) == `$'\x1b[\xff'`
 }
 
+test "a long list of names is cut short after ten" {
+  names = "a b c d e f g h i j k l".split(' ').map(name => copy name.bytes)
+  expect some_of(names, List.filled_by(10, at => Size(at))) == "a b c d e f g h i j"
+  expect some_of(names, List.filled_by(12, at => Size(at))) == "a b c d e f g h i j and 2 more"
+}
+
 test "every name that didn't pass is accounted for" {
   names = "a b c d e f g h too-long i j".split(' ').map(name => copy name.bytes)
   room = Room { bytes: 16 }
