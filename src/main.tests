@@ -218,6 +218,53 @@ test "as many batches run together as --jobs says" {
   })
 }
 
+test "without --jobs, there's one run at a time for each CPU" {
+  with_checker(() => {
+    Exec.register("check", Script { steps: [:sleep(1m)] })
+    cpus = unix.Process.cpu_count()
+    expect cpus > 1
+    _process = start_command("-n 1 check", piped_input: numbers_to(Size(cpus + 1)))
+    _ = tasks.sleep(30s)
+    expect Exec.calls.count(words => words[0] == "check") == cpus
+  })
+}
+
+// Makes the pair fail together at once, and take an hour when it's run again.
+fn reject_then_stall(pair: [Text]) {
+  Exec.register_once("check", Script { code: 3 }, pair)
+  Exec.register("check", Script { steps: [:sleep(1h)] }, pair)
+}
+
+test "narrowing keeps to --jobs, and a signal stops it without clearing a name" {
+  with_checker(() => {
+    reject_then_stall(["a", "b"])
+    reject_then_stall(["c", "d"])
+    process = start_command("-r -n 2 -P 1 -l out check", piped_input: "a\nb\nc\nd\ne\n")
+    expect process.wait_for_exit(1m) is none
+    process.signal(:term)
+    expect process.wait_for_exit(5s) == 143
+    expect process.stderr() == said([
+      "culprit: failed, but both halves passed: 2 names from a to b",
+      "culprit:   unresolved (not narrowed down): a b",
+      "culprit: failed, but both halves passed: 2 names from c to d",
+      "culprit:   unresolved (not narrowed down): c d",
+      "culprit: 5 names in 8 runs: 1 passed, 0 failed, 4 unresolved",
+    ])
+    expect saved_lists() == "e\n||a\nb\nc\nd\n|"
+  })
+}
+
+test "a run that ignores SIGTERM has two seconds before it's killed" {
+  with_checker(() => {
+    Exec.register("check", Script { steps: [:sleep(1h)], ignores_signals: true })
+    process = start_command("check", piped_input: "a\n")
+    expect process.wait_for_exit(1m) is none
+    process.signal(:term)
+    expect process.wait_for_exit(1900ms) is none
+    expect process.wait_for_exit(1s) == 143
+  })
+}
+
 test "no more runs start once the output has no reader" {
   with_checker(() => {
     process = start_command("-n 1 -P 1 check", piped_input: "a\nb\n")

@@ -18,3 +18,14 @@ test "names stay suspects if the budget or an interruption keeps them from being
   expect narrower.finish(0, :unknown) is none
   expect narrower.suspects() == [0, 1, 4, 5]
 }
+
+test "batches take turns, so that one can't use up the budget" {
+  var narrower = Narrower.new([Batch { start: 0, end: 8 }, Batch { start: 8, end: 16 }], 4)
+  var turns = List<Size>()
+  while narrower.next() is some(trial) {
+    turns.push(trial.index)
+    _ = narrower.finish(trial.index, :failed)
+  }
+
+  expect turns == [0, 1, 0, 1]
+}

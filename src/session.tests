@@ -8,6 +8,8 @@ test "a run that dies as this program is being stopped is no name's fault" {
   })
 
   // Here the stop comes just after the run's death.
-  _ = tasks.within(20ms, () => { expect session.note_end(:killed(15)) == :unknown })
+  signal = each(1, 2, 15)
+  death: exec.ExitStatus = each(:killed(signal), :exited(128 + signal))
+  _ = tasks.within(20ms, () => { expect session.note_end(death) == :unknown })
   expect session.troubles.is_empty()
 }

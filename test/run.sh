@@ -58,6 +58,21 @@ rmdir scratch
 expect_exit 2 env TMPDIR="$PWD/scratch" "$PROGRAM" sh -c 'seq 2000000' < three
 expect_text err 'output was lost'
 [ ! -s out ]
+expect_exit 2 env TMPDIR="$PWD/scratch" "$PROGRAM" sh -c 'seq 2000000 >&2' < three
+expect_text err 'output was lost'
+
+# A run's input is /dev/null.
+expect_exit 0 "$PROGRAM" sh -c 'readlink /proc/self/fd/0' < three
+expect_text out /dev/null
+
+# A success's output comes out whole, even if a signal arrives while it's being printed.
+mkfifo pipe
+"$PROGRAM" sh -c 'seq 2000000' < three > pipe 2> report &
+culprit=$!
+{ read -r first; kill -TERM $culprit; sleep 0.2; echo "$first"; cat; } < pipe > printed
+expect_exit 143 wait $culprit
+seq 2000000 | cmp - printed
+expect_text report '3 passed'
 
 # A signal reaches what the command started too. A run that then exits with 0 hasn't passed.
 "$PROGRAM" -r sh -c 'trap "exit 0" TERM; sleep 60 & echo $! > sleeper; wait' sh < numbers 2> report &
