@@ -81,8 +81,6 @@ proof fn written_splits_into_names(names: [Name], separator: Separator) {
   if names.first() is some(first) {
     written_splits_into_names(names[1..], separator)
     prove names == [first] + names[1..]
-    prove written(names, separator) == first + [separator.byte] + written(names[1..], separator)
-    parts_join(first, separator.byte, written(names[1..], separator))
   }
 }
 

@@ -167,10 +167,6 @@ pub fn Narrowing.uncleared(self) -> List<Size> {
     @is_left_over(position) == (@suspects.has(position) or @set_aside.has(position))
   }
 
-  prove if @is_done() {
-    every position in @suspects { @has_cleared(position) }
-  }
-
   combined + @undecided()
 }
 

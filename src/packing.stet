@@ -149,9 +149,8 @@ proof fn a_selection_is_no_larger(positions: [Size], names: [Name], start: Int, 
   claim total_cost(names_at(positions, names)) <= total_cost(names[start..end])
   decreases end - start
 
-  if start == end {
-    if positions.first() is some(first) { prove positions.count_of(first) > 0 }
-  } else if positions.find(Size(end - 1)) is some(at) {
+  if start == end { return }
+  if positions.find(Size(end - 1)) is some(at) {
     a_selection_is_no_larger(positions.without(at), names, start, end - 1)
   } else {
     a_selection_is_no_larger(positions, names, start, end - 1)

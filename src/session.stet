@@ -111,6 +111,7 @@ pub fn Session.narrow(edit self, names: [Name], edit narrower: Narrower) {
     invariant exec.start.calls.size == old narrower.budget_left - narrower.budget_left
 
     while @may_start() and pool.has_room() and narrower.next() is some(trial) {
+      // Each trial that's paid for is started once.
       invariant exec.start.calls.size == old narrower.budget_left - narrower.budget_left
 
       given = trial.positions.map(position => names[position])
