@@ -275,6 +275,17 @@ test "no more runs start once the output has no reader" {
   })
 }
 
+test "narrowing doesn't start once the output has no reader" {
+  with_checker(() => {
+    reject(["a", "b"])
+    process = start_command("-r -P 2 check", piped_input: "a\nb\n")
+    process.close_output()
+    expect process.wait_for_exit(1m) == 2
+    expect process.stderr().contains("both halves passed: 2 names from a to b")
+    expect process.stderr().ends_with("2 names in 3 runs: 0 passed, 0 failed, 2 unresolved\n")
+  })
+}
+
 test "a mistake in the options or the input runs nothing" {
   with_checker(() => {
     expect run_command(
