@@ -126,11 +126,7 @@ fn fullest_batch(names: [Name], start: Size, room: Room) -> Batch {
   Batch { start, end }
 }
 
-pub proof fn a_part_fits(part: Batch, whole: Batch, names: [Name], room: Room) {
-  require fits(whole, names, room) and whole.start <= part.start and part.end <= whole.end
-  claim fits(part, names, room)
-}
-
+// Narrowing runs some of a batch's names, which needn't be neighbors.
 pub proof fn a_selection_fits(positions: [Size], batch: Batch, names: [Name], room: Room) {
   require fits(batch, names, room) and is_drawn_from(positions, batch)
   claim room.holds(names_at(positions, names))

@@ -118,6 +118,7 @@ pub proof fn nothing_is_done_twice(splitter: Splitter, position: Int) {
   }
 }
 
+// Any batch that was run can be run again, as narrowing does.
 pub proof fn what_ran_fits(splitter: Splitter, names: [Name], room: Room) {
   require every batch in splitter.packed { fits(batch, names, room) }
   claim every run in splitter.runs { fits(run.batch, names, room) }
