@@ -5,6 +5,7 @@
 - **How far is a combination isolated?** A batch whose halves both pass may have thousands of names. It's reported as such, and what's left of the budget goes to finding the few names in it that fail together.
 - **What does the run budget count?** Only repeated work. Each batch's first run is free, so a small budget never keeps a name from being tried.
 - **What if a name is given twice?** It could then land in two lists, so it counts as one name, at its first place.
+- **How long may a stop wait for a slow reader?** Rule 7 wants each output whole, but a signal has to end the program. Printing goes on for 5 seconds after the signal. An output that's still unread then is cut off, and the report says that output was lost.
 
 ## Rules that must always hold
 1. Every name that I give ends up in exactly one list: passed, failed or unresolved.
