@@ -1,0 +1,53 @@
+#!/usr/bin/env python3
+"""Sends a signal to the built program, $PROGRAM, at awkward moments."""
+import os
+import signal
+import subprocess
+import tempfile
+import time
+from pathlib import Path
+
+
+class Culprit:
+    """Runs `script` with bash on the names, in a folder of its own. Only `end` reads its output."""
+
+    def __init__(self, script, names, options=[]):
+        self.script = script
+        self.folder = Path(tempfile.mkdtemp(dir="."))
+        (self.folder / "names").write_text("".join(f"{name}\n" for name in names))
+        self.process = subprocess.Popen(
+            [os.environ["PROGRAM"], "--lists", "lists", *options, "bash", "-c", script, "bash"],
+            cwd=self.folder,
+            stdin=(self.folder / "names").open(),
+            stdout=subprocess.PIPE,
+            stderr=subprocess.PIPE,
+        )
+
+    def wait_for(self, file):
+        """Waits for a file to appear, and then a moment for what follows it."""
+        deadline = time.monotonic() + 20
+        while not (self.folder / file).exists():
+            assert time.monotonic() < deadline, f"no {file} from: {self.script}"
+            time.sleep(0.01)
+        time.sleep(0.3)
+
+    def stop(self):
+        self.process.send_signal(signal.SIGTERM)
+
+    def end(self):
+        """Returns the output and the lists passed, failed and unresolved."""
+        output, self.report = self.process.communicate(timeout=20)
+        assert self.process.returncode == -signal.SIGTERM, (self.script, self.report[-500:])
+        lists = ["passed", "failed", "unresolved"]
+        return output, [(self.folder / "lists" / name).read_text().split() for name in lists]
+
+
+def a_run_whose_background_job_is_stopped_has_not_passed():
+    culprit = Culprit("echo half; { touch started; sleep 60; echo rest; } &", ["a"])
+    culprit.wait_for("started")
+    culprit.stop()
+    ending = culprit.end()
+    assert ending == (b"", [[], [], ["a"]]), ending
+
+
+a_run_whose_background_job_is_stopped_has_not_passed()
