@@ -1,10 +1,12 @@
 #!/usr/bin/env python3
 """Sends a signal to the built program, $PROGRAM, at awkward moments."""
+import itertools
 import os
 import signal
 import subprocess
 import tempfile
 import time
+from concurrent.futures import ThreadPoolExecutor
 from pathlib import Path
 
 
@@ -50,4 +52,26 @@ def a_run_whose_background_job_is_stopped_has_not_passed():
     assert ending == (b"", [[], [], ["a"]]), ending
 
 
+def a_run_that_is_cut_short_says_nothing_of_its_names(worker, reaction, code):
+    """Whichever process does the work, and however that and the command itself then exit."""
+    work = f"{reaction}; echo half; touch started; sleep 60 & wait; echo rest"
+    culprit = Culprit(f"work() {{ {work}; }}; {worker}\nexit {code}", ["a"], ["--repeatable"])
+    culprit.wait_for("started")
+    culprit.stop()
+    ending = culprit.end()
+    assert ending == (b"", [[], [], ["a"]]), (culprit.script, ending)
+
+
+def try_each(test, *choices):
+    """Tries every combination of the choices, side by side."""
+    with ThreadPoolExecutor(8) as threads:
+        list(threads.map(lambda case: test(*case), itertools.product(*choices)))
+
+
 a_run_whose_background_job_is_stopped_has_not_passed()
+try_each(
+    a_run_that_is_cut_short_says_nothing_of_its_names,
+    ["work", "(work)", "work &", "work | cat &", "exec > >(work)"],
+    [":", "trap 'exit 0' TERM", "trap 'exit 1' TERM", "trap '' TERM"],
+    [0, 1],
+)
