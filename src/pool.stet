@@ -30,19 +30,20 @@ pub data Output { stdout: Spool, stderr: Spool }
 
 pub data Ended<K> { key: K, status: exec.ExitStatus, output: Output }
 
-// Each run has a key of the caller's, which no other that's still running may share.
+// Each run has a key of the caller's, which no other that's still running may share. `outputs` has
+// those that are running, and `ended` those that `next_ended` has yet to return.
 pub type Pool<K: Key> {
   pub readonly checker: Checker,
   children: Children<K>,
   outputs: Map<K, Output>,
-  is_stopping: Bool = false,
+  ended: Deque<Ended<K>>,
 }
 
 pub fn Pool.new<K: Key + Copy>(checker: Checker) -> Pool<K> {
-  Pool { checker, children: Children<K>.new(max_queued_bytes: 0), outputs: Map() }
+  Pool { checker, children: Children<K>.new(max_queued_bytes: 0), outputs: Map(), ended: Deque() }
 }
 
-pub fn Pool.has_room<K: Key>(self) -> Bool { @outputs.size < @checker.jobs }
+pub fn Pool.has_room<K: Key>(self) -> Bool { @outputs.size + @ended.size < @checker.jobs }
 
 // If the command can't be started, `next_ended` says so.
 pub fn Pool.start<K: Key + Copy>(edit self, key: K, names: [Name]) {
@@ -67,30 +68,38 @@ pub fn Pool.start<K: Key + Copy>(edit self, key: K, names: [Name]) {
 // Waits for a run to end. Returns none if nothing is running. Once the task is canceled, the runs
 // are stopped, and end as `:canceled` however they exit.
 pub fn Pool.next_ended<K: Key + Copy>(edit self) -> Ended<K>? {
-  while not @children.is_empty() {
-    match @children.next() {
-      some(:output(key, bytes)) => @output_of(key).stdout.add(bytes)
-      some(:error(key, bytes)) => @output_of(key).stderr.add(bytes)
-      some(:exited(key, result)) => {
-        output = @outputs.swap_remove(key) else panic("each run has an output")
-        return Ended { key, status: result.status, output }
-      }
-      some(:writable(_)) => panic("nothing is sent to a run")
-      none => @wait()
-    }
+  while @ended.is_empty() and not @outputs.is_empty() {
+    if tasks.is_canceled() { @stop_runs() } else { @collect() }
   }
 
-  none
+  @ended.pop_front()
 }
 
-fn Pool.wait<K: Key + Copy>(edit self) {
-  if not tasks.is_canceled() { return @children.wait() }
-  if not @is_stopping {
-    @is_stopping = true
-    for key, _ in @outputs { @children.stop(key) }
+// Waits for output or for an end, and keeps all that has come.
+fn Pool.collect<K: Key + Copy>(edit self) {
+  @children.wait()
+  while @children.next() is some(event) {
+    match event {
+      :output(key, bytes) => @output_of(key).stdout.add(bytes)
+      :error(key, bytes) => @output_of(key).stderr.add(bytes)
+      :exited(key, result) => @end(key, result.status)
+      :writable(_) => panic("nothing is sent to a run")
+    }
   }
+}
 
-  tasks.uncanceled(forever, () => @children.wait())
+// How the command exited is ignored. It may have exited with 0 long ago, and left the work to a
+// process that's only stopped now.
+fn Pool.stop_runs<K: Key + Copy>(edit self) {
+  @children.stop_all()
+  for key in @outputs.keys() { @end(key, :canceled) }
+}
+
+fn Pool.end<K: Key + Copy>(edit self, key: K, status: exec.ExitStatus) {
+  from key
+
+  output = @outputs.swap_remove(key) else panic("each run has an output")
+  @ended.push_back(Ended { key, status, output })
 }
 
 fn Pool.output_of<K: Key>(self, key: K) -> edit Output {
