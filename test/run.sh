@@ -65,6 +65,10 @@ expect_text err 'output was lost'
 expect_exit 0 "$PROGRAM" sh -c 'readlink /proc/self/fd/0' < three
 expect_text out /dev/null
 
+# The command can use a descriptor that the shell opened for it.
+expect_exit 0 "$PROGRAM" -r sh -c 'echo "$@" >&3' sh < three 3> log
+expect_text log '1 2 3'
+
 # A success's output comes out whole, even if a signal arrives while it's being printed.
 mkfifo pipe
 "$PROGRAM" sh -c 'seq 2000000' < three > pipe 2> report &
