@@ -28,6 +28,7 @@
 - The other names of a batch with a combination are passed only once they've passed together, or if just one is left. Narrowing prints no successful run's output, since that was printed for the halves.
 - After a command that can't be run, or lost output, no new run starts, and those under way finish. A run whose output was lost has still passed.
 - A run has /dev/null as its input, its own process group, and the user's variables apart from those that begin with `STET_`. It's over when its output has closed, and has no time limit. At a signal its group gets SIGTERM, and SIGKILL 2 seconds later.
+- Runs share any other descriptors that the shell opened, as for `3> log`. A pipe such as `<(…)` is used up by the first run that reads it, so a command that needs one isn't safe to repeat.
 - Fewer jobs run than were asked for if the limit on open files is too low for them.
 - A run's output waits in `$TMPDIR` or /tmp once it's over 8 MiB.
 - The lists are in the order of the input, and replace those in the folder when the work ends. If saving them is cut short, `passed` is missing, and the other files may be from an earlier session.

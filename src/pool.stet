@@ -56,7 +56,14 @@ pub fn Pool.start<K: Key + Copy>(edit self, key: K, names: [Name]) {
   }
 
   arguments = @checker.arguments + names.map(name => system.decode_file_name(name))
-  options = exec.Start { input: :discard, output: :pipe, error: :pipe, group: :new_group }
+  options = exec.Start {
+    input: :discard,
+    output: :pipe,
+    error: :pipe,
+    group: :new_group,
+    passes_inherited_fds: true,
+  }
+
   started = exec.start(exec.any_program(@checker.program, arguments), options)
   if not @children.add(key, started, stop: exec.StopOptions { grace }) {
     panic("two runs have the same key")
