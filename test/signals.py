@@ -1,5 +1,6 @@
 #!/usr/bin/env python3
 """Sends a signal to the built program, $PROGRAM, at awkward moments."""
+import fcntl
 import itertools
 import os
 import signal
@@ -62,6 +63,21 @@ def a_run_that_is_cut_short_says_nothing_of_its_names(worker, reaction, code):
     assert ending == (b"", [[], [], ["a"]]), (culprit.script, ending)
 
 
+def a_signal_waits_for_the_lists_to_be_saved():
+    """Another session's lock holds the saving up."""
+    culprit = Culprit("touch started; until [ -e locked ]; do sleep 0.01; done; touch done", ["a"])
+    culprit.wait_for("started")
+    lock = os.open(culprit.folder / "lists", os.O_RDONLY)
+    fcntl.flock(lock, fcntl.LOCK_EX)
+    (culprit.folder / "locked").touch()
+    culprit.wait_for("done")
+    culprit.stop()
+    time.sleep(0.3)
+    os.close(lock)
+    assert culprit.end() == (b"", [["a"], [], []])
+    assert culprit.report == b"culprit: 1 name in 1 run: 1 passed, 0 failed, 0 unresolved\n"
+
+
 def try_each(test, *choices):
     """Tries every combination of the choices, side by side."""
     with ThreadPoolExecutor(8) as threads:
@@ -75,3 +91,4 @@ try_each(
     [":", "trap 'exit 0' TERM", "trap 'exit 1' TERM", "trap '' TERM"],
     [0, 1],
 )
+a_signal_waits_for_the_lists_to_be_saved()
