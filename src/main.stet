@@ -21,6 +21,11 @@ claim never uses exec.start except [pool.Pool.start]
 // Apart from --help, standard output has only what's passed on from a run.
 claim never uses Stdout except [Session.pass_on, cli.read, cli.report]
 
+// From the first run until its results have been saved and reported, a signal is caught.
+claim before exec.start(_, _) inside sockets.until_signal { true }
+claim before Lists.save(_, _) inside sockets.until_signal { true }
+claim before report.totals(_, _) inside sockets.until_signal { true }
+
 const default_budget = 1000
 
 // After a signal, this is ample for the runs to be stopped and for their output to be written.
