@@ -4,6 +4,7 @@ import exec
 import io
 import sockets
 import system
+import tasks
 import unix
 import ./lists { Lists }
 import ./names { Name, NulInLines, Separator }
@@ -28,7 +29,7 @@ claim before report.totals(_, _) inside sockets.until_signal { true }
 
 const default_budget = 1000
 
-// After a signal, this is ample for the runs to be stopped and for their output to be written.
+// After a signal, this is ample to stop the runs, write their output and save the lists.
 const time_to_stop = 30s
 
 // Runs COMMAND on the names from standard input, many at a time, and finds those that make it fail.
@@ -170,36 +171,18 @@ fn search(all_names: [Name], edit session: Session, edit splitter: Splitter) -> 
   narrower
 }
 
-fn run(options: Options) -> Ending {
-  // Beyond one run of each packed batch, the command is started no more often than the budget
-  // allows.
-  claim not exec.start called or any packing.pack(_, _) returned batches {
-    exec.start.calls.size <= batches.size + options.retry_budget()
-  }
-
-  // No run is larger than the system's limit.
-  claim before exec.start(command, _) {
-    command.words().is_empty() or system_accepts(total_cost(raw(command.words())))
-  }
-
-  folder = options.lists?.path()
-  if folder is some(path) {
-    lists.prepare(path) catch e { fail CannotStart { message: "can't save the lists: {e}" } }
-  }
-
-  all_names = read_names(options.separator())
-  checker = options.checker()
-  warn_of_options(all_names, checker)
-  room = Room { bytes: bytes_for_names(checker), names: options.max_names }
-  var splitter = Splitter.new(packing.pack(all_names, room), options.retry_budget())
-  var session = Session.new(checker)
-  (narrower, signal) = sockets.until_signal([:int, :term, :hup], time_to_stop, () => {
-    search(all_names, edit session, edit splitter)
-  })
-
+// Saves the lists and reports what was found.
+fn conclude(
+  options: Options,
+  all_names: [Name],
+  room: Room,
+  session: Session,
+  splitter: Splitter,
+  narrower: Narrower,
+) -> Ending {
   judged = verdicts.judge(all_names.size, splitter.runs, narrower.suspects())
   var troubles = copy session.troubles
-  if folder is some(path) {
+  if options.lists?.path() is some(path) {
     Lists(all_names, judged, narrower.narrowings, options.separator()).save(path) catch e {
       troubles.push("can't save the lists: {e}")
     }
@@ -214,11 +197,41 @@ fn run(options: Options) -> Ending {
   for trouble in troubles { say(trouble) }
   say(report.totals(judged, session.run_count))
 
-  // Shells expect a program to end by the signal that it received.
-  if signal is some(received) { Signals.exit_with_signal(received) }
   if not troubles.is_empty() { return :trouble }
   is_clean = judged.all(verdict => verdict is :passed) and narrower.narrowings.is_empty()
   if is_clean { :all_passed } else { :some_failed }
+}
+
+fn run(options: Options) -> Ending {
+  // Beyond one run of each packed batch, the command is started no more often than the budget
+  // allows.
+  claim not exec.start called or any packing.pack(_, _) returned batches {
+    exec.start.calls.size <= batches.size + options.retry_budget()
+  }
+
+  // No run is larger than the system's limit.
+  claim before exec.start(command, _) {
+    command.words().is_empty() or system_accepts(total_cost(raw(command.words())))
+  }
+
+  if options.lists?.path() is some(path) {
+    lists.prepare(path) catch e { fail CannotStart { message: "can't save the lists: {e}" } }
+  }
+
+  all_names = read_names(options.separator())
+  checker = options.checker()
+  warn_of_options(all_names, checker)
+  room = Room { bytes: bytes_for_names(checker), names: options.max_names }
+  var splitter = Splitter.new(packing.pack(all_names, room), options.retry_budget())
+  var session = Session.new(checker)
+  (ending, signal) = sockets.until_signal([:int, :term, :hup], time_to_stop, () => {
+    narrower = search(all_names, edit session, edit splitter)
+    tasks.uncanceled(forever, () => conclude(options, all_names, room, session, splitter, narrower))
+  })
+
+  // Shells expect a program to end by the signal that it received.
+  if signal is some(received) { Signals.exit_with_signal(received) }
+  ending
 }
 
 fn main() -> u8 {
