@@ -26,9 +26,9 @@ class Culprit:
             stderr=subprocess.PIPE,
         )
 
-    def wait_for(self, file):
+    def wait_for(self, file, seconds=20):
         """Waits for a file to appear, and then a moment for what follows it."""
-        deadline = time.monotonic() + 20
+        deadline = time.monotonic() + seconds
         while not (self.folder / file).exists():
             assert time.monotonic() < deadline, f"no {file} from: {self.script}"
             time.sleep(0.01)
@@ -78,6 +78,23 @@ def a_signal_waits_for_the_lists_to_be_saved():
     assert culprit.report == b"culprit: 1 name in 1 run: 1 passed, 0 failed, 0 unresolved\n"
 
 
+def a_slow_reader_neither_loses_a_finished_run_nor_keeps_another_going():
+    script = """
+        case $1 in
+            loud) seq 500000; touch printing ;;
+            quick) until [ -e printing ]; do sleep 0.01; done; sleep 0.3; echo quick; touch done ;;
+            slow) trap 'touch stopped' TERM; sleep 60 & wait ;;
+        esac
+    """
+    culprit = Culprit(script, ["loud", "quick", "slow"], ["-n", "1", "-P", "3"])
+    culprit.wait_for("done")
+    culprit.stop()
+    culprit.wait_for("stopped", seconds=3)
+    output, lists = culprit.end()
+    assert lists == [["loud", "quick"], [], ["slow"]], lists
+    assert output.decode().split() == [*map(str, range(1, 500_001)), "quick"]
+
+
 def try_each(test, *choices):
     """Tries every combination of the choices, side by side."""
     with ThreadPoolExecutor(8) as threads:
@@ -92,3 +109,4 @@ try_each(
     [0, 1],
 )
 a_signal_waits_for_the_lists_to_be_saved()
+a_slow_reader_neither_loses_a_finished_run_nor_keeps_another_going()
