@@ -95,6 +95,14 @@ def a_slow_reader_neither_loses_a_finished_run_nor_keeps_another_going():
     assert output.decode().split() == [*map(str, range(1, 500_001)), "quick"]
 
 
+def a_reader_of_errors_that_never_reads_does_not_cost_the_lists():
+    culprit = Culprit("seq 500000 >&2; touch printing", ["a"])
+    culprit.wait_for("printing")
+    culprit.stop()
+    culprit.wait_for("lists/passed")
+    assert culprit.end() == (b"", [["a"], [], []])
+
+
 def try_each(test, *choices):
     """Tries every combination of the choices, side by side."""
     with ThreadPoolExecutor(8) as threads:
@@ -110,3 +118,4 @@ try_each(
 )
 a_signal_waits_for_the_lists_to_be_saved()
 a_slow_reader_neither_loses_a_finished_run_nor_keeps_another_going()
+a_reader_of_errors_that_never_reads_does_not_cost_the_lists()
