@@ -14,7 +14,7 @@ from pathlib import Path
 class Culprit:
     """Runs `script` with bash on the names, in a folder of its own. Only `end` reads its output."""
 
-    def __init__(self, script, names, options=[]):
+    def __init__(self, script, names, options=[], is_one_pipe=False):
         self.script = script
         self.folder = Path(tempfile.mkdtemp(dir="."))
         (self.folder / "names").write_text("".join(f"{name}\n" for name in names))
@@ -23,7 +23,7 @@ class Culprit:
             cwd=self.folder,
             stdin=(self.folder / "names").open(),
             stdout=subprocess.PIPE,
-            stderr=subprocess.PIPE,
+            stderr=subprocess.STDOUT if is_one_pipe else subprocess.PIPE,
         )
 
     def wait_for(self, file, seconds=20):
@@ -40,7 +40,7 @@ class Culprit:
     def end(self):
         """Returns the output and the lists passed, failed and unresolved."""
         output, self.report = self.process.communicate(timeout=20)
-        assert self.process.returncode == -signal.SIGTERM, (self.script, self.report[-500:])
+        assert self.process.returncode == -signal.SIGTERM, (self.script, self.process.returncode)
         lists = ["passed", "failed", "unresolved"]
         return output, [(self.folder / "lists" / name).read_text().split() for name in lists]
 
@@ -103,6 +103,32 @@ def a_reader_of_errors_that_never_reads_does_not_cost_the_lists():
     assert culprit.end() == (b"", [["a"], [], []])
 
 
+def a_signal_is_obeyed_whatever_is_being_printed(printing, is_one_pipe):
+    """Nobody reads until the lists are there. Three pairs of names run side by side: one has too
+    much to say, one ends while that's waiting, and one is still at work. To get to narrowing, each
+    pair first fails quietly, and its halves pass."""
+    stage, loud, verdicts = printing
+    script = f"""
+        if [ {stage} = narrowing ] && {{ [ $# = 1 ] || mkdir "ran $*" 2> /dev/null; }}; then
+            exit $(($# - 1))
+        fi
+        case $1 in
+            a) trap 'touch printing' EXIT; {loud} ;;
+            c) until [ -e printing ]; do sleep 0.01; done; sleep 0.3; touch done ;;
+            e) trap 'touch stopped' TERM; sleep 60 & wait ;;
+        esac
+    """
+    options = ["-n", "2", "-P", "3"] + (["-r"] if stage == "narrowing" else [])
+    culprit = Culprit(script, "abcdef", options, is_one_pipe)
+    culprit.wait_for("done")
+    culprit.stop()
+    culprit.wait_for("stopped", seconds=3)
+    culprit.wait_for("lists/passed")
+    output, lists = culprit.end()
+    assert ["".join(names) for names in lists] == verdicts, (script, lists)
+    assert b"culprit: output was lost" in (output if is_one_pipe else culprit.report), script
+
+
 def try_each(test, *choices):
     """Tries every combination of the choices, side by side."""
     with ThreadPoolExecutor(8) as threads:
@@ -119,3 +145,13 @@ try_each(
 a_signal_waits_for_the_lists_to_be_saved()
 a_slow_reader_neither_loses_a_finished_run_nor_keeps_another_going()
 a_reader_of_errors_that_never_reads_does_not_cost_the_lists()
+try_each(
+    a_signal_is_obeyed_whatever_is_being_printed,
+    [
+        ("splitting", "seq 500000", ["abcd", "", "ef"]),
+        ("splitting", "seq 500000 >&2", ["abcd", "", "ef"]),
+        ("splitting", "seq 500000; exit 1", ["cd", "", "abef"]),
+        ("narrowing", "seq 500000 >&2; exit 1", ["cd", "", "abef"]),
+    ],
+    [False, True],
+)
