@@ -22,7 +22,7 @@
 - A name that starts with a dash is passed as it is, with a warning unless the command has a `--`.
 - Batches are filled in the order of the input, and aren't spread to keep the jobs busy, so they don't depend on the number of CPUs. About 10 KB of the system's limit is left for the program's path and for wrappers. Arguments and variables never take more than half of the limit on the stack, which matters below 256 KiB.
 - A name too long to be an argument is unresolved, and is never run.
-- A run fails if it exits with any code but 0, or is killed by a signal. One that can't start, asks for the terminal or is interrupted leaves its names unresolved.
+- A run fails if it exits with any code but 0, or is killed by a signal. One that can't start, asks for the terminal or is interrupted leaves its names unresolved. So does a failure that's still waiting its turn to be shown when a signal comes.
 - `--budget` without `--repeatable` is an error. A split takes two runs from the budget, or doesn't happen. If the budget is short, which names get isolated may depend on which runs end first.
 - Narrowing starts when all splitting is over, by running the whole batch again. If that passes, the names are passed, but the batch is still reported and the exit code is 1.
 - The other names of a batch with a combination are passed only once they've passed together, or if just one is left. Narrowing prints no successful run's output, since that was printed for the halves.

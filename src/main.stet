@@ -6,6 +6,7 @@ import sockets
 import system
 import tasks
 import unix
+import ./errors { Errors }
 import ./lists { Lists }
 import ./names { Name, NulInLines, Separator }
 import ./narrower { Narrower }
@@ -14,6 +15,7 @@ import ./pool { Checker, JobCount, raw }
 import ./report
 import ./session { Session }
 import ./splitting { Splitter }
+import ./spool { Spool }
 import ./verdicts
 
 // Commands are started in one place, so the claims about their number and size cover them all.
@@ -26,6 +28,9 @@ claim never uses Stdout except [Session.pass_on, cli.read, cli.report]
 claim before exec.start(_, _) inside sockets.until_signal { true }
 claim before Lists.save(_, _) inside sockets.until_signal { true }
 claim before report.totals(_, _) inside sockets.until_signal { true }
+
+// However long a reader keeps output waiting, the other runs are looked after.
+claim before Spool.read_with(_, _) inside pool.Pool.tend_during { true }
 
 const default_budget = 1000
 
@@ -143,6 +148,9 @@ fn search(all_names: [Name], edit session: Session, edit splitter: Splitter) -> 
   }
 
   claim splitter.packed == old splitter.packed and splitter.budget == old splitter.budget
+
+  // An ordinary write to standard error would keep a signal from being noticed.
+  claim never uses Stderr except [Errors.write]
 
   // Every run fits any room that the packed batches do.
   claim before exec.start(command, _) {

@@ -82,6 +82,25 @@ pub fn Pool.next_ended<K: Key + Copy>(edit self) -> Ended<K>? {
   @ended.pop_front()
 }
 
+// Does `work`, which may wait. Meanwhile the runs' ends are noted as they come, and a cancel stops
+// the runs at once.
+pub fn Pool.tend_during<K: Key + Copy>(edit self, work: fn()) {
+  finished = tasks.Notify.new()
+  tasks.cancel_when_with(
+    edit self,
+    () => {
+      work()
+      finished.wake_all()
+    },
+    (edit pool) => finished.watch(watch => {
+      while not tasks.is_canceled() { pool.collect() }
+
+      // The end of the work cancels this side too, but that's no reason to stop the runs.
+      if not watch.was_woken() { pool.stop_runs() }
+    }),
+  )
+}
+
 // Waits for output or for an end, and keeps all that has come.
 fn Pool.collect<K: Key + Copy>(edit self) {
   @children.wait()

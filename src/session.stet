@@ -3,7 +3,7 @@ import exec
 import io
 import system
 import tasks
-import unix
+import ./errors { Errors }
 import ./names { Name }
 import ./narrower { Narrower }
 import ./packing { Batch, Room, fits }
@@ -16,11 +16,16 @@ import ./spool { Spool }
 // but those under way may finish, since the command may not be safe to interrupt.
 pub type Session {
   pub readonly checker: Checker,
+  errors: Errors,
   pub readonly run_count: Size = 0,
   pub readonly troubles: List<Text> = [],
 }
 
-pub fn Session.new(checker: Checker) -> Session { Session { checker } }
+pub fn Session.new(checker: Checker) -> Session {
+  claim result.checker == checker
+
+  Session { checker, errors: Errors.open() }
+}
 
 // Only exit code 0 is a success, and only a command that ran to its own end can have failed.
 spec fn is_fair(outcome: Outcome, status: exec.ExitStatus) -> Bool {
@@ -71,9 +76,10 @@ pub fn Session.split(edit self, names: [Name], edit splitter: Splitter) {
     outcome = @note_end(ended.status)
     was_split = splitter.finish(batch, outcome)
     if outcome is :passed {
-      @pass_on(ended.output)
+      pool.tend_during(() => @pass_on(ended.output))
     } else if outcome is :failed and not was_split {
-      @show_failure(report.described(names[batch.start..batch.end]), ended.status, ended.output)
+      subject = report.described(names[batch.start..batch.end])
+      pool.tend_during(() => @show_failure(subject, ended.status, ended.output))
     }
   }
 }
@@ -133,14 +139,16 @@ pub fn Session.narrow(edit self, names: [Name], edit narrower: Narrower) {
     if outcome is :failed { last_failures[index] = ended }
     if narrower.finish(index, outcome) is some(combination) {
       failure = last_failures.swap_remove(index) else panic("a combination is a run that failed")
-      @show_failure(report.listed(names, combination), failure.status, failure.output)
+      subject = report.listed(names, combination)
+      pool.tend_during(() => @show_failure(subject, failure.status, failure.output))
     }
   }
 
   for index, failure in last_failures {
     partial =
       narrower.narrowings[index].partial_combination() else panic("it stopped while shrinking")
-    @show_failure(report.some_of(names, partial), failure.status, failure.output)
+    subject = report.some_of(names, partial)
+    pool.tend_during(() => @show_failure(subject, failure.status, failure.output))
   }
 }
 
@@ -201,23 +209,25 @@ fn Session.pass_on(edit self, output: Output) {
 
 // All that a failed run wrote goes to standard error, since a checker may explain itself on either.
 fn Session.show_failure(edit self, subject: Str, status: exec.ExitStatus, output: Output) {
-  io.print_error("culprit: {subject}: {in_words(status)}")
+  heading = "culprit: {subject}: {in_words(status)}\n"
+  as_cleanup(() => @errors.write(heading)) catch e { @note_loss(e) }
   @show(output.stdout)
   @show(output.stderr)
 }
 
-// Copies to standard error, and ends an unfinished line so that the next message starts its own. If
-// standard error can't be written, there's nowhere to say so.
+// Copies to standard error, and ends an unfinished line so that the next message starts its own.
 fn Session.show(edit self, spool: Spool) {
-  var is_line_open = false
-  as_cleanup(() => spool.read_with(piece => {
-    _ = unix.Stderr.write(piece)
-    is_line_open = not piece.ends_with("\n")
-  })) catch e {
+  as_cleanup(() => {
+    var is_line_open = false
+    spool.read_with(piece => {
+      @errors.write(piece)
+      is_line_open = not piece.ends_with("\n")
+    })
+
+    if is_line_open { @errors.write("\n") }
+  }) catch e {
     @note_loss(e)
   }
-
-  if is_line_open { _ = unix.Stderr.write("\n") }
 }
 
 fn Session.note_loss(edit self, cause: io.Error) {

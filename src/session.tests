@@ -1,3 +1,7 @@
+import exec { FakeExec, FakeStreams, Scripts }
+
+with Exec, Scripts = FakeExec.new(), Net = FakeStreams.new()
+
 test "a run that dies as this program is being stopped is no name's fault" {
   var session = Session.new(Checker { program: "check", arguments: [], jobs: 1 })
   expect session.note_end(:killed(15)) == :failed
