@@ -68,6 +68,7 @@ batches_are_full_and_accepted(256 * KIB, 128 * KIB)
 batches_are_full_and_accepted(8 * MIB, 2 * MIB, {b"BIG%d" % n: b"x" * 100_000 for n in range(15)})
 batches_are_full_and_accepted(8 * MIB, 2 * MIB, {b"LONG_NAME_%d" % n: b"" for n in range(2000)})
 batches_are_full_and_accepted(8 * MIB, 2 * MIB, {b"RAW": b"\xff" * 50_000})
+batches_are_full_and_accepted(8 * MIB, 2 * MIB, {b"a/b": b"x" * 50_000})
 for arguments in [[b"x" * 50_000], [b"\xff" * 50_000], [b""] * 20_000]:
     batches_are_full_and_accepted(8 * MIB, 2 * MIB, arguments=arguments)
 if resource.getrlimit(resource.RLIMIT_STACK)[1] == resource.RLIM_INFINITY:
