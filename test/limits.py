@@ -1,5 +1,6 @@
 #!/usr/bin/env python3
 """Tries the built program, $PROGRAM, against the real kernel's limits and on a large input."""
+import ctypes
 import os
 import resource
 import subprocess
@@ -48,6 +49,26 @@ def the_longest_argument_passes_and_a_longer_is_unresolved():
     assert (saved("passed"), saved("unresolved")) == ([b"a", longest], [too_long])
 
 
+def every_variable_is_counted(variables):
+    """Gives the kernel these entries as they are, which Python's own calls would refuse to."""
+
+    def start():
+        resource.setrlimit(resource.RLIMIT_STACK, (8 * MIB, 8 * MIB))
+        program = os.fsencode(os.environ["PROGRAM"])
+        words = [program, b"/bin/sh", b"-c", b"echo $#", b"sh"]
+        ctypes.CDLL(None).execve(program, c_list(words), c_list(variables))
+
+    names = b"".join(b"%010d\n" % number for number in range(150_000))
+    result = subprocess.run(["false"], input=names, capture_output=True, preexec_fn=start)
+    assert result.returncode == 0, (variables[0][:20], result.stderr)
+    room = 2 * MIB - cost(variables)
+    assert room - 16 * KIB < max(map(int, result.stdout.split())) * (10 + 1 + 8) <= room
+
+
+def c_list(words):
+    return (ctypes.c_char_p * (len(words) + 1))(*words, None)
+
+
 def culprits_are_found_among_a_million_names():
     names = [b"some folder/file\n%d" % number for number in range(1_000_000)]
     bad, pair = [names[7], names[999_999]], [names[500_000], names[500_400]]
@@ -73,5 +94,12 @@ for arguments in [[b"x" * 50_000], [b"\xff" * 50_000], [b""] * 20_000]:
     batches_are_full_and_accepted(8 * MIB, 2 * MIB, arguments=arguments)
 if resource.getrlimit(resource.RLIMIT_STACK)[1] == resource.RLIM_INFINITY:
     batches_are_full_and_accepted(resource.RLIM_INFINITY, 6 * MIB)
+any_byte = [bytes([byte]) for byte in range(1, 256)]
+every_variable_is_counted([b"a%sb=" % byte + b"x" * 12_000 for byte in any_byte[:128]])
+every_variable_is_counted([b"a%sb=" % byte + b"x" * 12_000 for byte in any_byte[128:]])
+every_variable_is_counted([b"a/%d=" % number for number in range(5000)])
+every_variable_is_counted([b"TWICE=", b"TWICE=" + b"x" * 50_000])
+every_variable_is_counted([b"=" + b"no name" * 5000])
+every_variable_is_counted([b"no value" * 5000])
 the_longest_argument_passes_and_a_longer_is_unresolved()
 culprits_are_found_among_a_million_names()
