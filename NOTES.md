@@ -20,7 +20,7 @@
 - Nothing runs until the input has ended. With no names, the command isn't run at all.
 - An empty name is skipped. Nothing is trimmed or unquoted, not even a carriage return. Input with a NUL is refused unless `--null` is given.
 - A name that starts with a dash is passed as it is, with a warning unless the command has a `--`.
-- Batches are filled in the order of the input, and aren't spread to keep the jobs busy, so they don't depend on the number of CPUs. About 10 KB of the system's limit is left for the program's path and for wrappers. Arguments and variables never take more than half of the limit on the stack, which matters below 256 KiB.
+- Batches are filled in the order of the input, and aren't spread to keep the jobs busy, so they don't depend on the number of CPUs. About 10 KB of the system's limit is left for the program's path and for wrappers. Arguments and variables never take more than half of the limit on the stack, which matters below 256 KiB. Without /proc, a variable whose value can't be read, such as one with a slash in its name, has to fit in those 10 KB.
 - A name too long to be an argument is unresolved, and is never run.
 - A run fails if it exits with any code but 0, or is killed by a signal. One that can't start, asks for the terminal or is interrupted leaves its names unresolved. So does a failure that's still waiting its turn to be shown when a signal comes.
 - `--budget` without `--repeatable` is an error. A split takes two runs from the budget, or doesn't happen. If the budget is short, which names get isolated may depend on which runs end first.

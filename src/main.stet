@@ -6,6 +6,7 @@ import sockets
 import system
 import tasks
 import unix
+import ./environment
 import ./errors { Errors }
 import ./lists { Lists }
 import ./names { Name, NulInLines, Separator }
@@ -100,16 +101,14 @@ fn soft_limit(resource: unix.Resource) -> Int {
   soft
 }
 
-// The environment, as NAME=VALUE.
-fn variables() -> List<Text> {
-  Env.names().filter_map(name => "{name}={try Env.get_any(name)}")
-}
-
-// Whether Linux accepts words of this cost, given the limit and the variables that were read.
+// Whether Linux accepts words of this cost, given the limit and the environment that were found.
 spec fn system_accepts(cost: Int) -> Bool {
   any soft_limit(resource) returned stack {
-    resource is :stack and any variables() returned environment {
-      packing.is_within_limit(cost + total_cost(raw(environment)), stack)
+    resource is :stack and any environment.variables() returned variables {
+      any environment.unread_bytes(known) returned unread {
+        known == variables
+          and packing.is_within_limit(cost + total_cost(raw(variables)) + unread, stack)
+      }
     }
   }
 }
@@ -118,8 +117,10 @@ spec fn system_accepts(cost: Int) -> Bool {
 fn bytes_for_names(checker: Checker) -> Int {
   claim if succeeds { system_accepts(result + total_cost(checker.own_words())) }
 
-  words = [checker.program] + checker.arguments + variables()
-  packing.bytes_for_names(soft_limit(:stack), words.map(word => system.raw_name_bytes(word)))
+  variables = environment.variables()
+  words =
+    ([checker.program] + checker.arguments + variables).map(word => system.raw_name_bytes(word))
+  packing.bytes_for_names(soft_limit(:stack), words) - environment.unread_bytes(variables)
 }
 
 fn say(message: Str) { io.print_error("culprit: {message}") }
