@@ -55,6 +55,9 @@ pub fn Pool.start<K: Key + Copy>(edit self, key: K, names: [Name]) {
     command.words().is_empty() or raw(command.words()) == (old @checker).own_words() + names
   }
 
+  // A run can't write to this program's streams by having them as its own.
+  claim before exec.start(_, setup) { setup.output is :pipe and setup.error is :pipe }
+
   arguments = @checker.arguments + names.map(name => system.decode_file_name(name))
   options = exec.Start {
     input: :discard,
