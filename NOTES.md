@@ -5,7 +5,12 @@
 - **How far is a combination isolated?** A batch whose halves both pass may have thousands of names. It's reported as such, and what's left of the budget goes to finding the few names in it that fail together.
 - **What does the run budget count?** Only repeated work. Each batch's first run is free, so a small budget never keeps a name from being tried.
 - **What if a name is given twice?** It could then land in two lists, so it counts as one name, at its first place.
-- **How long may a stop wait for a slow reader?** Rule 7 wants each output whole, but a signal has to end the program. Printing goes on for 5 seconds after the signal. An output that's still unread then is cut off, and the report says that output was lost.
+- **How long may a stop wait for a slow reader?** Rule 7 wants each output whole, but a signal has to end the program. Printing goes on for about 5 seconds after the signal. An output that's still unread then is cut off, perhaps in mid-line, and the report says that output was lost. The alternative is to wait until a second Ctrl-C, which a service manager wouldn't send.
+- **Has a name passed if its run's output was lost?** It has, so that a command which isn't safe to repeat isn't run on it again. The report says that output was lost, but not whose, so running `unresolved` again won't bring it back. The alternative is to call those names unresolved.
+- **Should a bad name be allowed to hide a combination?** If 1 is bad and 2 fails with 4, then of `1 2 3 4` the name 1 has failed and the others have passed, though they fail together. README.md says to run it again. The alternative is one more run for each batch that was split, of the names that passed.
+- **Should a name that starts with a dash be refused?** A file named `--version` can make its whole batch pass unchecked, with exit code 0. There's only a warning, and none if the command has a `--` anywhere, even one that's meant for a wrapper, as in `sh -c '…' --`. The alternative is to leave such names unresolved unless an option allows them.
+- **How long should a run's leftover processes be waited for?** Once the command has exited and its standard output has closed, its errors are read for only 200 ms more, so a slow filter of them loses text without a word. And at a signal, a process that holds neither stream is killed as soon as the command has gone, without its 2 seconds to clean up. Waiting for the first would hang on a helper that stays behind, as ssh's may, and waiting for the second would make every stop take 2 seconds.
+- **Should a run get the variables that begin with `STET_`?** The runtime holds them back, since some are its own secrets. A checker that needs one fails on every name, unless the command is written as `env STET_X=… checker`.
 
 ## Rules that must always hold
 1. Every name that I give ends up in exactly one list: passed, failed or unresolved.
@@ -26,9 +31,9 @@
 - `--budget` without `--repeatable` is an error. A split takes two runs from the budget, or doesn't happen. If the budget is short, which names get isolated may depend on which runs end first.
 - Narrowing starts when all splitting is over, by running the whole batch again. If that passes, the names are passed, but the batch is still reported and the exit code is 1.
 - The other names of a batch with a combination are passed only once they've passed together, or if just one is left. Narrowing prints no successful run's output, since that was printed for the halves.
-- After a command that can't be run, or lost output, no new run starts, and those under way finish. A run whose output was lost has still passed.
-- A run has /dev/null as its input, its own process group, and the user's variables apart from those that begin with `STET_`. It's over when its output has closed, and has no time limit. At a signal its group gets SIGTERM, and SIGKILL 2 seconds later.
+- After a command that can't be run, or lost output, no new run starts, and those under way finish.
+- A run has /dev/null as its input, its own process group, and the user's variables apart from those that begin with `STET_`. It's over when the command has exited and its standard output has closed, and has no time limit. At a signal its group gets SIGTERM, and SIGKILL once the run is over, or after 2 seconds. Ctrl-Z doesn't pause the runs, and `kill -9` ends each command but not what it started.
 - Runs share any other descriptors that the shell opened, as for `3> log`. A pipe such as `<(…)` is used up by the first run that reads it, so a command that needs one isn't safe to repeat.
 - Fewer jobs run than were asked for if the limit on open files is too low for them.
 - A run's output waits in `$TMPDIR` or /tmp once it's over 8 MiB.
-- The lists are in the order of the input, and replace those in the folder when the work ends. If saving them is cut short, `passed` is missing, and the other files may be from an earlier session.
+- The lists are in the order of the input, and replace those in the folder when the work ends. A signal waits for that, unless it's a second Ctrl-C or 30 seconds have gone by. If saving them is cut short, `passed` is missing, and the other files may be from an earlier session.

@@ -47,9 +47,11 @@ These hold for any names, outcomes and order of runs. The numbers are those of t
 2. **Verdicts.** Given that record, a name is failed exactly if it failed alone, and passed only if it was in a run that succeeded. A run is recorded as a success only with exit code 0, and a command that didn't start is never a failure. Narrowing holds on to every name of its batch, apart from those outside its combinations once they have passed together, or if just one is left. A name that's held isn't passed.
 3. **Halves that both pass.** The batches picked out for narrowing are exactly those that failed with two passing halves. Each combination is two or more names that were recorded as a failed run.
 4. **Repeats.** Beyond one run for each packed batch, splitting and narrowing together start the command no more often than the budget allows. That's 1000 by default, and 0 without `--repeatable`, when splitting hands out no name twice. A narrowing's run has only names of its own batch, each once.
-5. **Size.** Every command that's started, with its own arguments and the variables, is at least 10 KB under Linux's limit, as worked out from the stack's limit and the variables that were read.
+5. **Size.** Every command that's started, with its own arguments and the variables, is at least 10 KB under Linux's limit, as worked out from what was read of the stack's limit and the environment.
 6. **Bytes.** The names are exactly the input's nonempty parts, each once and in order. A run's arguments are the command's own and then its names, byte for byte. The contents of the three lists have their names byte for byte and in order, and a list in that form reads back as the same names.
-7. **Output.** Apart from `--help`, standard output is written only after a splitting run has succeeded, and no name is in two of those.
+7. **Output.** Apart from `--help`, standard output is written only after a splitting run has succeeded, and no name is in two of those. No run can write to it directly.
+
+It's also proved that Ctrl-C, SIGTERM and SIGHUP are being caught when a run starts, when the lists are saved and when the totals are reported. What's done about them is only tested.
 
 The proofs stop at the operating system and at the report. They say what may be run and concluded, and not that the search gets anywhere.
 
@@ -58,10 +60,12 @@ The proofs stop at the operating system and at the report. They say what may be 
 Generated inputs run the whole program against a fake checker, whose runs overlap, and the scripts in test/ run the built program.
 
 - That the search runs every batch, and that narrowing ends with a combination that has no name to spare.
+- That a run which was stopped is recorded as neither a success nor a failure, even if its command exited with 0.
 - That each ending and each piece of output is matched with its own run, and that each success is printed whole and once.
 - The last steps, which hand the record and the held names to the verdicts, and those to the lists. So too the report, including that it names every batch whose halves both passed, the `combinations` file, and the exit code.
 - Reading the input, the variables and the stack's limit, and that the limit matches the real kernel's and the batches come close to it.
-- `--jobs`, that `--max-names` reaches the packing, signals, and saving the lists through crashes and beside another session.
+- That a command gets the same descriptors, variables and limits as if it were run directly, with the exceptions in NOTES.md.
+- `--jobs`, that `--max-names` reaches the packing, signals, even while nobody reads the output, and saving the lists through crashes and beside another session.
 - A million names, through the built program. All names are held in memory: ten million short ones take about 1 GB, and 8 seconds with `true`.
 
 ## What's checked as it runs
