@@ -1,16 +1,9 @@
 # Notes
 
 ## Open questions about the spec
-- **Which list gets the names of a troublesome combination?** None of them fails alone, so they aren't failed, and it would mislead to call them passed. They are unresolved, although the output of the halves that they passed in has been printed.
-- **How far is a combination isolated?** A batch whose halves both pass may have thousands of names. It's reported as such, and what's left of the budget goes to finding the few names in it that fail together.
-- **What does the run budget count?** Only repeated work. Each batch's first run is free, so a small budget never keeps a name from being tried.
-- **What if a name is given twice?** It could then land in two lists, so it counts as one name, at its first place.
-- **How long may a stop wait for a slow reader?** Rule 7 wants each output whole, but a signal has to end the program. Printing goes on for about 5 seconds after the signal. An output that's still unread then is cut off, perhaps in mid-line, and the report says that output was lost. The alternative is to wait until a second Ctrl-C, which a service manager wouldn't send.
 - **Has a name passed if its run's output was lost?** It has, so that a command which isn't safe to repeat isn't run on it again. The report says that output was lost, but not whose, so running `unresolved` again won't bring it back. The alternative is to call those names unresolved.
 - **Should a bad name be allowed to hide a combination?** If 1 is bad and 2 fails with 4, then of `1 2 3 4` the name 1 has failed and the others have passed, though they fail together. README.md says to run it again. The alternative is one more run for each batch that was split, of the names that passed.
 - **Should a name that starts with a dash be refused?** A file named `--version` can make its whole batch pass unchecked, with exit code 0. There's only a warning, and none if the command has a `--` anywhere, even one that's meant for a wrapper, as in `sh -c '…' --`. The alternative is to leave such names unresolved unless an option allows them.
-- **How long should a run's leftover processes be waited for?** Once the command has exited and its standard output has closed, its errors are read for only 200 ms more, so a slow filter of them loses text without a word. And at a signal, a process that holds neither stream is killed as soon as the command has gone, without its 2 seconds to clean up. Waiting for the first would hang on a helper that stays behind, as ssh's may, and waiting for the second would make every stop take 2 seconds.
-- **Should a run get the variables that begin with `STET_`?** The runtime holds them back, since some are its own secrets. A checker that needs one fails on every name, unless the command is written as `env STET_X=… checker`.
 
 ## Rules that must always hold
 1. Every name that I give ends up in exactly one list: passed, failed or unresolved.
@@ -19,20 +12,25 @@
 4. No name is run twice unless I said that the command is safe to repeat, and the repeats stay within my budget.
 5. No run is given more than the system's argument size limit.
 6. My names reach the command and the lists byte for byte, with their spaces and line breaks.
-7. Standard output has the output of the runs that succeeded, each one whole, and no name's output twice.
+7. Standard output has the output of the runs that succeeded, each one whole, and no name's output twice. The exception is output that couldn't be written, or was still unread 5 seconds after a signal, which is reported as lost.
 
 ## Other rules
 - Nothing runs until the input has ended. With no names, the command isn't run at all.
-- An empty name is skipped. Nothing is trimmed or unquoted, not even a carriage return. Input with a NUL is refused unless `--null` is given.
+- An empty name is skipped, and a name that's given twice counts as one, at its first place. Nothing is trimmed or unquoted, not even a carriage return. Input with a NUL is refused unless `--null` is given.
 - A name that starts with a dash is passed as it is, with a warning unless the command has a `--`.
 - Batches are filled in the order of the input, and aren't spread to keep the jobs busy, so they don't depend on the number of CPUs. About 10 KB of the system's limit is left for the program's path and for wrappers. Arguments and variables never take more than half of the limit on the stack, which matters below 256 KiB. Without /proc, a variable whose value can't be read, such as one with a slash in its name, has to fit in those 10 KB.
 - A name too long to be an argument is unresolved, and is never run.
 - A run fails if it exits with any code but 0, or is killed by a signal. One that can't start, asks for the terminal or is interrupted leaves its names unresolved. So does a failure that's still waiting its turn to be shown when a signal comes.
+- The budget counts only repeats. Each batch's first run is free, so a small budget never keeps a name from being tried.
 - `--budget` without `--repeatable` is an error. A split takes two runs from the budget, or doesn't happen. If the budget is short, which names get isolated may depend on which runs end first.
+- A batch whose halves both pass is narrowed: what's left of the budget goes to finding the few names in it that fail together. Those are unresolved, although the output of the halves that they passed in has been printed.
 - Narrowing starts when all splitting is over, by running the whole batch again. If that passes, the names are passed, but the batch is still reported and the exit code is 1.
 - The other names of a batch with a combination are passed only once they've passed together, or if just one is left. Narrowing prints no successful run's output, since that was printed for the halves.
 - After a command that can't be run, or lost output, no new run starts, and those under way finish.
-- A run has /dev/null as its input, its own process group, and the user's variables apart from those that begin with `STET_`. It's over when the command has exited and its standard output has closed, and has no time limit. At a signal its group gets SIGTERM, and SIGKILL once the run is over, or after 2 seconds. Ctrl-Z doesn't pause the runs, and `kill -9` ends each command but not what it started.
+- After a signal, printing goes on for about 5 seconds. An output that's still unread then is cut off, perhaps in mid-line.
+- A run has /dev/null as its input, its own process group, and the user's variables apart from those that begin with `STET_`. A checker that needs one of those has to be written as `env STET_X=… checker`.
+- A run is over when the command has exited and its standard output has closed, and has no time limit. Its errors are read for 200 ms more, and any that a leftover process writes later are dropped without a word.
+- At a signal a run's group gets SIGTERM, and SIGKILL once the run is over, or after 2 seconds. So a leftover process that holds neither stream is killed as soon as the command has gone. Ctrl-Z doesn't pause the runs, and `kill -9` ends each command but not what it started.
 - Runs share any other descriptors that the shell opened, as for `3> log`. A pipe such as `<(…)` is used up by the first run that reads it, so a command that needs one isn't safe to repeat.
 - Fewer jobs run than were asked for if the limit on open files is too low for them.
 - A run's output waits in `$TMPDIR` or /tmp once it's over 8 MiB.
