@@ -56,6 +56,21 @@ test "a name that looks like an option is passed as it is, with a warning" {
   })
 }
 
+test "a name that could be taken for an option is refused, even after a --" {
+  with_checker(() => {
+    expect run_command("-n 1 check {each("", "--")}", input: "a\n--help\nb\n-c\n")
+      == CommandResult {
+        exit_code: 2,
+        stderr: said([
+          "culprit: the name --help could be taken for an option; "
+            + "put ./ before it, or give --allow-dashes",
+        ]),
+      }
+
+    expect not Exec.calls.any(words => words[0] == "check")
+  })
+}
+
 test "no names, no run" {
   with_checker(() => {
     expect run_command("check")
