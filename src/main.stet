@@ -45,6 +45,7 @@ data Options {
   budget: Size?,          // the most runs to spend on repeats, by default 1000
   jobs: JobCount?,        // how many runs at once, by default one for each CPU
   max_names: NameCount?,  // the most names in a run, by default all that fit
+  allow_dashes: Bool,     // run names that start with a dash, which COMMAND may take for options
   lists: cli.File?,       // save the lists in this folder, as passed, failed and unresolved
   program: cli.Setting,
   arguments: cli.Rest,
@@ -56,6 +57,7 @@ Options is cli.Cli {
   budget as "-b --budget RUNS",
   jobs as "-P --jobs N",
   max_names as "-n --max-names N",
+  allow_dashes as "--allow-dashes",
   lists as "-l --lists FOLDER",
   program as "COMMAND",
   arguments as "ARGUMENT"
@@ -221,6 +223,11 @@ fn run(options: Options) -> Ending {
   // No run is larger than the system's limit.
   claim before exec.start(command, _) {
     command.words().is_empty() or system_accepts(total_cost(raw(command.words())))
+  }
+
+  // Unless that's allowed, no run is given a name that it could take for an option.
+  claim before pool.Pool.start(_, _, given) {
+    options.allow_dashes or every name in given { name.first() != '-' }
   }
 
   if options.lists?.path() is some(path) {

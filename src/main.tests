@@ -376,6 +376,45 @@ test "any bytes reach the command and the lists unchanged" (
   })
 }
 
+type Shape = plain | dash_inside | after_space | in_folder | lone_dash | short_option | long_option
+
+fn shaped(shape: Shape, number: Int) -> Text {
+  match shape {
+    :plain => "{number}"
+    :dash_inside => "{number}-\t-"
+    :after_space => " -{number}"
+    :in_folder => "./-{number}"
+    :lone_dash => "-"
+    :short_option => "-{number}"
+    :long_option => "--{number}"
+  }
+}
+
+test "any name with a dash in front stops everything, unless that's allowed" (
+  shapes: List<Shape>,
+  separator: Separator,
+  is_allowed: Bool,
+) {
+  var given = List<Text>()
+  for number, shape in shapes { given.push_unique(shaped(shape, number)) }
+  input = given.map(name => "{name}{Char(separator.byte)}").join("")
+  with_checker(() => {
+    _ = run_command("-l out absent", input: "earlier\n")
+    lists_before = saved_lists()
+    null = if separator is :nul { "-0" } else { "" }
+    allow = if is_allowed { "--allow-dashes" } else { "" }
+    result = run_command("{null} {allow} -n 2 -P 1 -l out check --", input: input)
+    runs = Exec.calls.filter(words => words[0] == "check").map(words => copy words[2..])
+    if not is_allowed and given.first_where(name => name[0] == '-') is some(first) {
+      expect result.exit_code == 2 and result.stderr.starts_with("culprit: the name {first} could")
+      expect runs.is_empty() and saved_lists() == lists_before
+    } else {
+      expect result.exit_code == 0 and result.stderr.lines().size == 1
+      expect runs.join([]) == given and read_file("out/passed") == input
+    }
+  })
+}
+
 test "nothing runs if the lists couldn't be saved" {
   with_checker(() => {
     write_file("out", "")
