@@ -3,7 +3,6 @@
 ## Open questions about the spec
 - **Has a name passed if its run's output was lost?** It has, so that a command which isn't safe to repeat isn't run on it again. The report says that output was lost, but not whose, so running `unresolved` again won't bring it back. The alternative is to call those names unresolved.
 - **Should a bad name be allowed to hide a combination?** If 1 is bad and 2 fails with 4, then of `1 2 3 4` the name 1 has failed and the others have passed, though they fail together. README.md says to run it again. The alternative is one more run for each batch that was split, of the names that passed.
-- **Should a name that starts with a dash be refused?** A file named `--version` can make its whole batch pass unchecked, with exit code 0. There's only a warning, and none if the command has a `--` anywhere, even one that's meant for a wrapper, as in `sh -c '…' --`. The alternative is to leave such names unresolved unless an option allows them.
 
 ## Rules that must always hold
 1. Every name that I give ends up in exactly one list: passed, failed or unresolved.
@@ -13,11 +12,12 @@
 5. No run is given more than the system's argument size limit.
 6. My names reach the command and the lists byte for byte, with their spaces and line breaks.
 7. Standard output has the output of the runs that succeeded, each one whole, and no name's output twice. The exception is output that couldn't be written, or was still unread 5 seconds after a signal, which is reported as lost.
+8. Without `--allow-dashes`, no run is given a name that starts with a dash.
 
 ## Other rules
 - Nothing runs until the input has ended. With no names, the command isn't run at all.
 - An empty name is skipped, and a name that's given twice counts as one, at its first place. Nothing is trimmed or unquoted, not even a carriage return. Input with a NUL is refused unless `--null` is given.
-- A name that starts with a dash is passed as it is, with a warning unless the command has a `--`.
+- If any name starts with a dash, even `-` alone, nothing is run and any saved lists stay as they are, whether or not the command has a `--`. The message gives the first such name.
 - Batches are filled in the order of the input, and aren't spread to keep the jobs busy, so they don't depend on the number of CPUs. About 10 KB of the system's limit is left for the program's path and for wrappers. Arguments and variables never take more than half of the limit on the stack, which matters below 256 KiB. Without /proc, a variable whose value can't be read, such as one with a slash in its name, has to fit in those 10 KB.
 - A name too long to be an argument is unresolved, and is never run.
 - A run fails if it exits with any code but 0, or is killed by a signal. One that can't start, asks for the terminal or is interrupted leaves its names unresolved. So does a failure that's still waiting its turn to be shown when a signal comes.

@@ -30,12 +30,13 @@ Here's a checker that rejects 13, and rejects 600 together with 900:
 | `-b`, `--budget RUNS` | The most runs to spend on repeats, 1000 by default. One bad name among N takes about 2 log₂ N. |
 | `-P`, `--jobs N` | The most runs at once, by default one for each CPU. |
 | `-n`, `--max-names N` | The most names in a run, by default all that fit. |
+| `--allow-dashes` | Run names that start with `-`, unchanged. Otherwise one such name stops everything, since COMMAND could take it for an option and check nothing. Putting `./` before it is safer. |
 | `-l`, `--lists FOLDER` | Save the files `passed`, `failed`, `unresolved` and `combinations` there. They have the input's separator, so they can be piped back in. In the last, an empty name ends each combination. |
 
 - A name has **passed** if it was in a run that exited with 0, and **failed** if it failed alone.
 - Any other is **unresolved**, and the report says why. That includes the names of a combination.
 - **Standard output** gets the output of each successful run, whole, as the run ends. **Standard error** gets those runs' errors, all that the isolated or unsplit failures printed, and the report.
-- **The exit code** is 0 if every name passed and no run failed, and otherwise 1. It's 2 for a wrong option, unreadable input, a command that can't be run, or lost output or lists. After Ctrl-C, SIGTERM or SIGHUP, it stops the runs, reports, saves the lists and ends by that signal.
+- **The exit code** is 0 if every name passed and no run failed, and otherwise 1. It's 2 for a wrong option, unreadable input, a refused name, a command that can't be run, or lost output or lists. After Ctrl-C, SIGTERM or SIGHUP, it stops the runs, reports, saves the lists and ends by that signal.
 
 A combination is only noticed where a batch fails and both of its halves pass. It's missed if its names are in different batches, or if one of those halves fails for another reason. So run it again once you've mended what was found. [NOTES.md](NOTES.md) has the finer rules.
 
@@ -50,6 +51,7 @@ These hold for any names, outcomes and order of runs. The numbers are those of t
 5. **Size.** Every command that's started, with its own arguments and the variables, is at least 10 KB under Linux's limit, as worked out from what was read of the stack's limit and the environment.
 6. **Bytes.** The names are exactly the input's nonempty parts, each once and in order. A run's arguments are the command's own and then its names, byte for byte. The contents of the three lists have their names byte for byte and in order, and a list in that form reads back as the same names.
 7. **Output.** Apart from `--help`, standard output is written only after a splitting run has succeeded, and no name is in two of those. No run can write to it directly.
+8. **Dashes.** Without `--allow-dashes`, no run is given a name that starts with a dash.
 
 It's also proved that Ctrl-C, SIGTERM and SIGHUP are being caught when a run starts, when the lists are saved and when the totals are reported. What's done about them is only tested.
 
@@ -63,6 +65,7 @@ Generated inputs run the whole program against a fake checker, whose runs overla
 - That a run which was stopped is recorded as neither a success nor a failure, even if its command exited with 0.
 - That each ending and each piece of output is matched with its own run, and that each success is printed whole and once.
 - The last steps, which hand the record and the held names to the verdicts, and those to the lists. So too the report, including that it names every batch whose halves both passed, the `combinations` file, and the exit code.
+- That one name with a dash in front keeps all the others from running, and leaves the lists as they were.
 - Reading the input, the variables and the stack's limit, and that the limit matches the real kernel's and the batches come close to it.
 - That a command gets the same descriptors, variables and limits as if it were run directly, with the exceptions in NOTES.md.
 - `--jobs`, that `--max-names` reaches the packing, signals, even while nobody reads the output, and saving the lists through crashes and beside another session.

@@ -127,11 +127,14 @@ fn bytes_for_names(checker: Checker) -> Int {
 
 fn say(message: Str) { io.print_error("culprit: {message}") }
 
-// A name such as --help could make a whole batch pass unchecked, but names have to stay unchanged.
-fn warn_of_options(all_names: [Name], checker: Checker) {
-  if checker.arguments.has("--") { return }
+// A name such as --help could make a whole batch pass unchecked. A -- in the command is no
+// protection, since it may be meant for a wrapper such as sh -c.
+fn refuse_dashes(all_names: [Name]) {
   name = all_names.first_where(one => one.starts_with("-")) else return
-  say("warning: the name {report.quoted(name)} may be taken for an option; end the command with --")
+  remedy = "put ./ before it, or give --allow-dashes"
+  fail CannotStart {
+    message: "the name {report.quoted(name)} could be taken for an option; {remedy}",
+  }
 }
 
 // Says which option would have resolved more names.
@@ -235,8 +238,8 @@ fn run(options: Options) -> Ending {
   }
 
   all_names = read_names(options.separator())
+  if not options.allow_dashes { refuse_dashes(all_names) }
   checker = options.checker()
-  warn_of_options(all_names, checker)
   room = Room { bytes: bytes_for_names(checker), names: options.max_names }
   var splitter = Splitter.new(packing.pack(all_names, room), options.retry_budget())
   var session = Session.new(checker)

@@ -46,13 +46,14 @@ test "what a successful run wrote to standard error is passed on, as whole lines
   })
 }
 
-test "a name that looks like an option is passed as it is, with a warning" {
+test "with --allow-dashes, a name that looks like an option is passed as it is" {
   with_checker(() => {
-    expect run_command("check", input: "a\n--help\n").stderr
-      .starts_with("culprit: warning: the name --help may")
-    expect Exec.calls.last() == ["check", "a", "--help"]
-    expect not run_command("check --", input: "a\n--help\n").stderr.contains("warning")
-    expect Exec.calls.last() == ["check", "--", "a", "--help"]
+    expect run_command("--allow-dashes check", input: "a\n--help\n-\n-x y\n") == CommandResult {
+      stdout: "fine\n",
+      stderr: "culprit: 4 names in 1 run: 4 passed, 0 failed, 0 unresolved\n",
+    }
+
+    expect Exec.calls.last() == ["check", "a", "--help", "-", "-x y"]
   })
 }
 
@@ -369,7 +370,7 @@ test "any bytes reach the command and the lists unchanged" (
   if given.is_empty() { return }
   with_checker(() => {
     option = if separator is :nul { "-0" } else { "" }
-    expect run_command("{option} -l out check", input: input).exit_code == 0
+    expect run_command("{option} --allow-dashes -l out check", input: input).exit_code == 0
     expect Exec.calls.last() is some(words)
       and words[1..].map(word => system.raw_name_bytes(word)) == given
     expect read_file_bytes("out/passed") == input
