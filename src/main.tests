@@ -211,6 +211,39 @@ test "a batch that fails only once is reported, and blames no name" {
   })
 }
 
+test "a bad name doesn't hide a combination" {
+  with_checker(() => {
+    reject(["1"])
+    reject(["2", "4"])
+    expect run_command("-r -P 1 -l out check", input: numbers_to(4)) == CommandResult {
+      exit_code: 1,
+      stdout: "fine\nfine\n",
+      stderr: said([
+        "culprit: 1: exit code 3",
+        "no good",
+        "culprit: 2 4: exit code 3",
+        "no good",
+        "culprit: failed alone: 1",
+        "culprit: failed, but each had passed before: 3 names from 2 to 4",
+        "culprit:   unresolved (fail together): 2 4",
+        "culprit: 4 names in 9 runs: 1 passed, 1 failed, 2 unresolved",
+      ]),
+    }
+
+    expect saved_lists() == "3\n|1\n|2\n4\n|2\n4\n\n"
+  })
+}
+
+test "one combination doesn't hide another" {
+  with_checker(() => {
+    reject(["1", "2"])
+    reject(["3", "7"])
+    result = run_command("-r -P 1 -l out check", input: numbers_to(8))
+    expect result.exit_code == 1 and result.stdout == "fine\n".repeat(4)
+    expect saved_lists().replace("\n", " ") == "4 5 6 8 ||1 2 3 7 |1 2  3 7  "
+  })
+}
+
 test "a command that's missing is no name's fault" {
   with_checker(() => {
     expect run_command("-r -n 1 -P 1 absent", input: "a\nb\nc\n") == CommandResult {
