@@ -558,6 +558,15 @@ fn fails_only_together(run: [Text], successes: [List<Text>]) -> Bool {
   is_rejected(run) and successes.has(copy run[..middle]) and successes.has(copy run[middle..])
 }
 
+fn has_passed_together(wanted: [Text], runs: [List<Text>]) -> Bool {
+  runs.any(run => not is_rejected(run) and wanted.all(name => run.has(name)))
+}
+
+// How the report describes two or more names.
+fn span_of(batch: [Text]) -> Text {
+  "{batch.size} names from '{batch[0]}' to '{batch[batch.size - 1]}'"
+}
+
 // What's shown for a failure that was isolated: the names, and all that their own run wrote.
 fn failure_of(batch: [Text]) -> Text {
   output = output_for(batch)
@@ -591,12 +600,23 @@ fn expect_rules(natures: [Nature], budget: u8?, jobs: Small, max_names: Small) {
     expect successes.all(run => result.stderr.count(output_for(run).upper_ascii()) == 1)
     expect given.all(name => result.stdout.count("{name};") <= 1)
 
+    // A batch's passed names were all in one successful run, or the report says that they weren't.
+    var untried = 0
+    for batch in given.chunks(max_names) {
+      together = batch.filter(name => passed.has(name))
+      if together.size < 2 or has_passed_together(together, runs) { continue }
+      expect result.stderr.contains("passed, but not tried together: {span_of(together)}\n")
+      expect retries == (budget else 0) and result.stderr.contains("the budget ran out")
+      untried += 1
+    }
+
+    expect result.stderr.count("not tried together") == untried
+
     // Exactly the batches whose halves both passed are reported, and their cause is never cleared.
     joint = split_runs.filter(run => fails_only_together(run, successes))
     expect result.stderr.count("both halves passed") == joint.size
     for batch in joint {
-      ends = "from '{batch[0]}' to '{batch[batch.size - 1]}'"
-      expect result.stderr.contains("both halves passed: {batch.size} names {ends}\n")
+      expect result.stderr.contains("both halves passed: {span_of(batch)}\n")
       expect not is_rejected(batch.filter(name => passed.has(name)))
     }
 
@@ -653,4 +673,13 @@ test "the rules hold wherever the budget ends, with several joint failures under
     :bad,
   ]
   expect_rules(natures, u8(each(0..=24)), jobs: each(1, 3), max_names: 4)
+}
+
+// In the first batch a bad name hides a pair, in the second one pair hides another, and in the last
+// a bad name hides nothing.
+test "the rules hold wherever the budget ends, with combinations that are hidden" {
+  first: List<Nature> = [:bad, :left, :slow, :good, :good, :right]
+  second: List<Nature> = [:left, :left, :right, :good, :right, :good]
+  last: List<Nature> = [:good, :bad, :good]
+  expect_rules(first + second + last, u8(each(0..=36)), jobs: each(1, 3), max_names: 6)
 }
