@@ -2,7 +2,6 @@
 
 ## Open questions about the spec
 - **Has a name passed if its run's output was lost?** It has, so that a command which isn't safe to repeat isn't run on it again. The report says that output was lost, but not whose, so running `unresolved` again won't bring it back. The alternative is to call those names unresolved.
-- **Should a bad name be allowed to hide a combination?** If 1 is bad and 2 fails with 4, then of `1 2 3 4` the name 1 has failed and the others have passed, though they fail together. README.md says to run it again. The alternative is one more run for each batch that was split, of the names that passed.
 
 ## Rules that must always hold
 1. Every name that I give ends up in exactly one list: passed, failed or unresolved.
@@ -13,6 +12,7 @@
 6. My names reach the command and the lists byte for byte, with their spaces and line breaks.
 7. Standard output has the output of the runs that succeeded, each one whole, and no name's output twice. The exception is output that couldn't be written, or was still unread 5 seconds after a signal, which is reported as lost.
 8. Without `--allow-dashes`, no run is given a name that starts with a dash.
+9. The passed names of a batch, if there are two or more, were all in one successful run, unless the report says that they weren't tried together.
 
 ## Other rules
 - Nothing runs until the input has ended. With no names, the command isn't run at all.
@@ -26,6 +26,9 @@
 - A batch whose halves both pass is narrowed: what's left of the budget goes to finding the few names in it that fail together. Those are unresolved, although the output of the halves that they passed in has been printed.
 - Narrowing starts when all splitting is over, by running the whole batch again. If that passes, the names are passed, but the batch is still reported and the exit code is 1.
 - The other names of a batch with a combination are passed only once they've passed together, or if just one is left. Narrowing prints no successful run's output, since that was printed for the halves.
+- Once splitting and narrowing are over, the passed names of each packed batch are run together in the input's order, if there are two or more and no successful run has had them all. That's one repeat, and its output isn't printed. Every batch gets this run before any is narrowed further.
+- If that run fails, the report says that `each had passed before`, and the names are narrowed, reported and saved as those of a batch whose halves both passed are, beginning with running them again. They come after any other combinations of the same batch.
+- If the budget, a signal or other trouble keeps that run from starting or finishing, the names stay passed, and the report says that they were `not tried together`. The advice to raise the budget follows only if none was left to start it.
 - After a command that can't be run, or lost output, no new run starts, and those under way finish.
 - After a signal, printing goes on for about 5 seconds. An output that's still unread then is cut off, perhaps in mid-line.
 - A run has /dev/null as its input, its own process group, and the user's variables apart from those that begin with `STET_`. A checker that needs one of those has to be written as `env STET_X=… checker`.

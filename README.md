@@ -17,7 +17,7 @@ Here's a checker that rejects 13, and rejects 600 together with 900:
     culprit: failed alone: 13
     culprit: failed, but both halves passed: 500 names from 501 to 1000
     culprit:   unresolved (fail together): 600 900
-    culprit: 1,000 names in 57 runs: 997 passed, 1 failed, 2 unresolved
+    culprit: 1,000 names in 58 runs: 997 passed, 1 failed, 2 unresolved
 
 ## Usage
 
@@ -38,20 +38,21 @@ Here's a checker that rejects 13, and rejects 600 together with 900:
 - **Standard output** gets the output of each successful run, whole, as the run ends. **Standard error** gets those runs' errors, all that the isolated or unsplit failures printed, and the report.
 - **The exit code** is 0 if every name passed and no run failed, and otherwise 1. It's 2 for a wrong option, unreadable input, a refused name, a command that can't be run, or lost output or lists. After Ctrl-C, SIGTERM or SIGHUP, it stops the runs, reports, saves the lists and ends by that signal.
 
-A combination is only noticed where a batch fails and both of its halves pass. It's missed if its names are in different batches, or if one of those halves fails for another reason. So run it again once you've mended what was found. [NOTES.md](NOTES.md) has the finer rules.
+A bad name or a combination could hide another combination, so what's left of a batch that failed is run together at the end, and narrowed if it fails. If the budget, a signal or other trouble prevents that, those names stay passed, and the report says `passed, but not tried together`. Names from different batches are never tried together, so a combination that spans batches is missed. [NOTES.md](NOTES.md) has the finer rules.
 
 ## What's proved
 
 These hold for any names, outcomes and order of runs. The numbers are those of the rules in NOTES.md.
 
 1. **One list.** Packing puts each name that fits in exactly one batch, and splitting drops or doubles none. Given the record of the runs, each name is in exactly one list.
-2. **Verdicts.** Given that record, a name is failed exactly if it failed alone, and passed only if it was in a run that succeeded. A run is recorded as a success only with exit code 0, and a command that didn't start is never a failure. Narrowing holds on to every name of its batch, apart from those outside its combinations once they have passed together, or if just one is left. A name that's held isn't passed.
-3. **Halves that both pass.** The batches picked out for narrowing are exactly those that failed with two passing halves. Each combination is two or more names that were recorded as a failed run.
-4. **Repeats.** Beyond one run for each packed batch, splitting and narrowing together start the command no more often than the budget allows. That's 1000 by default, and 0 without `--repeatable`, when splitting hands out no name twice. A narrowing's run has only names of its own batch, each once.
+2. **Verdicts.** Given that record, a name is failed exactly if it failed alone, and passed only if it was in a run that succeeded. A run is recorded as a success only with exit code 0, and a command that didn't start is never a failure. Once names have failed together, narrowing holds on to every one, apart from those outside its combinations once they have passed together, or if just one is left. A name that's held isn't passed.
+3. **Halves that both pass.** The batches picked out for narrowing as such are exactly those that failed with two passing halves, each with all of its names. Each combination is two or more names that were recorded as a failed run.
+4. **Repeats.** Beyond one run for each packed batch, splitting, narrowing and trying the passed names together start the command no more often than the budget allows. That's 1000 by default, and 0 without `--repeatable`, when splitting hands out no name twice. A narrowing's run has only names of its own batch, each once.
 5. **Size.** Every command that's started, with its own arguments and the variables, is at least 10 KB under Linux's limit, as worked out from what was read of the stack's limit and the environment.
 6. **Bytes.** The names are exactly the input's nonempty parts, each once and in order. A run's arguments are the command's own and then its names, byte for byte. The contents of the three lists have their names byte for byte and in order, and a list in that form reads back as the same names.
 7. **Output.** Apart from `--help`, standard output is written only after a splitting run has succeeded, and no name is in two of those. No run can write to it directly.
 8. **Dashes.** Without `--allow-dashes`, no run is given a name that starts with a dash.
+9. **Passed together.** Given the record and the verdicts, every packed batch is found that has two or more passed names and no successful run with all of them, along with exactly those names. That's asked once to choose the last runs, and again of the final verdicts for the report.
 
 It's also proved that Ctrl-C, SIGTERM and SIGHUP are being caught when a run starts, when the lists are saved and when the totals are reported. What's done about them is only tested.
 
@@ -62,6 +63,7 @@ The proofs stop at the operating system and at the report. They say what may be 
 Generated inputs run the whole program against a fake checker, whose runs overlap, and the scripts in test/ run the built program.
 
 - That the search runs every batch, and that narrowing ends with a combination that has no name to spare.
+- That the passed names of a batch are run together only when they need it, and that the report names those that weren't.
 - That a run which was stopped is recorded as neither a success nor a failure, even if its command exited with 0.
 - That each ending and each piece of output is matched with its own run, and that each success is printed whole and once.
 - The last steps, which hand the record and the held names to the verdicts, and those to the lists. So too the report, including that it names every batch whose halves both passed, the `combinations` file, and the exit code.

@@ -17,6 +17,7 @@ import ./report
 import ./session { Session }
 import ./splitting { Splitter }
 import ./spool { Spool }
+import ./untried
 import ./verdicts
 
 // Commands are started in one place, so the claims about their number and size cover them all.
@@ -140,13 +141,13 @@ fn refuse_dashes(all_names: [Name]) {
 // Says which option would have resolved more names.
 fn advice(options: Options, splitter: Splitter, narrower: Narrower) -> Str? {
   has_unsplit = splitter.runs.any(run => run.is_unsplit_failure())
-  has_unnarrowed = narrower.budget_left == 0 and narrower.narrowings.any(one => not one.is_done())
-  if not has_unsplit and not has_unnarrowed { return none }
+  if not has_unsplit and not narrower.is_out_of_budget() { return none }
   if options.repeatable { return "the budget ran out; raise --budget to go further" }
   "if the command is safe to repeat, --repeatable splits the batches that fail"
 }
 
-// Narrowing comes last, so that it never spends runs that could have isolated a bad name.
+// Narrowing comes after splitting, so that it never spends runs that could have isolated a bad
+// name. Only when both are over is it known which names are left to be tried together.
 fn search(all_names: [Name], edit session: Session, edit splitter: Splitter) -> Narrower {
   // Splitting and narrowing share one budget.
   claim if succeeds {
@@ -168,8 +169,11 @@ fn search(all_names: [Name], edit session: Session, edit splitter: Splitter) -> 
     }
   }
 
-  // Every batch whose halves both passed is narrowed, and no other.
-  claim result.batches() == verdicts.joint_failures(splitter.runs)
+  // Every batch whose halves both passed is narrowed, and no other but those with untried names.
+  claim result.joint_batches() == verdicts.joint_failures(splitter.runs)
+  claim any untried.find(_, _, _, _) returned found {
+    result.batches() == result.joint_batches() + found.map(one => one.batch)
+  }
 
   session.split(all_names, edit splitter)
   var narrower = Narrower.new(verdicts.joint_failures(splitter.runs), splitter.budget_left())
@@ -181,6 +185,9 @@ fn search(all_names: [Name], edit session: Session, edit splitter: Splitter) -> 
     splitting.what_ran_fits(splitter, all_names, room)
   }
 
+  session.narrow(all_names, edit narrower)
+  judged = verdicts.judge(all_names.size, splitter.runs, narrower.suspects())
+  narrower.add(untried.find(splitter.packed, judged, splitter.runs, narrower.narrowings))
   session.narrow(all_names, edit narrower)
   narrower
 }
@@ -195,16 +202,21 @@ fn conclude(
   narrower: Narrower,
 ) -> Ending {
   judged = verdicts.judge(all_names.size, splitter.runs, narrower.suspects())
+  narrowings = narrower.in_order()
   var troubles = copy session.troubles
   if options.lists?.path() is some(path) {
-    Lists(all_names, judged, narrower.narrowings, options.separator()).save(path) catch e {
+    Lists(all_names, judged, narrowings, options.separator()).save(path) catch e {
       troubles.push("can't save the lists: {e}")
     }
   }
 
   for line in report.findings(all_names, room, splitter, judged) { say(line) }
-  for narrowing in narrower.narrowings {
+  for narrowing in narrowings {
     for line in report.joint_failure(all_names, narrowing) { say(line) }
+  }
+
+  for one in untried.find(splitter.packed, judged, splitter.runs, narrowings) {
+    say(report.not_tried_together(all_names, one))
   }
 
   if advice(options, splitter, narrower) is some(line) { say(line) }
@@ -212,7 +224,7 @@ fn conclude(
   say(report.totals(judged, session.run_count))
 
   if not troubles.is_empty() { return :trouble }
-  is_clean = judged.all(verdict => verdict is :passed) and narrower.narrowings.is_empty()
+  is_clean = judged.all(verdict => verdict is :passed) and narrowings.is_empty()
   if is_clean { :all_passed } else { :some_failed }
 }
 

@@ -89,7 +89,7 @@ test "a bad name is isolated, and only its own failure is shown" {
         `culprit: $'c\nc': exit code 3`,
         "no good",
         `culprit: failed alone: $'c\nc'`,
-        "culprit: 4 names in 5 runs: 3 passed, 1 failed, 0 unresolved",
+        "culprit: 4 names in 6 runs: 3 passed, 1 failed, 0 unresolved",
       ]),
     }
   })
@@ -241,6 +241,91 @@ test "one combination doesn't hide another" {
     result = run_command("-r -P 1 -l out check", input: numbers_to(8))
     expect result.exit_code == 1 and result.stdout == "fine\n".repeat(4)
     expect saved_lists().replace("\n", " ") == "4 5 6 8 ||1 2 3 7 |1 2  3 7  "
+  })
+}
+
+test "a batch's passed names get one more run, unless they have passed together already" {
+  with_checker(() => {
+    reject(["1"])
+    result = run_command("-r -P 1 check", input: numbers_to(4))
+    expect result.exit_code == 1 and result.stdout == "fine\nfine\n"
+    expect result.stderr.ends_with(
+      "1\nculprit: 4 names in 6 runs: 3 passed, 1 failed, 0 unresolved\n"
+    )
+    expect Exec.calls.last() == ["check", "2", "3", "4"]
+    expect run_command("-r -P 1 check", input: numbers_to(3)).stderr
+      .ends_with("1\nculprit: 3 names in 3 runs: 2 passed, 1 failed, 0 unresolved\n")
+  })
+}
+
+test "names that the budget keeps from being tried together stay passed, and are reported" {
+  with_checker(() => {
+    reject(["1"])
+    reject(["2", "4"])
+    expect run_command("-r -P 1 -b 4 check", input: numbers_to(4)).stderr.ends_with(said([
+      "culprit: passed, but not tried together: 3 names from 2 to 4",
+      "culprit: the budget ran out; raise --budget to go further",
+      "culprit: 4 names in 5 runs: 3 passed, 1 failed, 0 unresolved",
+    ]))
+    expect run_command("-r -P 1 -b 5 check", input: numbers_to(4)).stderr.ends_with(said([
+      "culprit: failed, but each had passed before: 3 names from 2 to 4",
+      "culprit:   unresolved (not narrowed down): 2 3 4",
+      "culprit: the budget ran out; raise --budget to go further",
+      "culprit: 4 names in 6 runs: 0 passed, 1 failed, 3 unresolved",
+    ]))
+  })
+}
+
+// With a budget of 5 the run that's stopped was the last one allowed, but a larger wouldn't help.
+test "names that a signal keeps from being tried together stay passed, and are reported" {
+  with_checker(() => {
+    reject(["1"])
+    reject_then_stall(["2", "4"])
+    process = start_command("-r -P 1 -b {each(5, 9)} -l out check", piped_input: numbers_to(4))
+    expect process.wait_for_exit(1m) is none
+    process.signal(:term)
+    expect process.wait_for_exit(5s) == 143
+    expect process.stderr().ends_with(said([
+      "culprit: passed, but not tried together: 3 names from 2 to 4",
+      "culprit: 4 names in 6 runs: 3 passed, 1 failed, 0 unresolved",
+    ]))
+    expect saved_lists() == "2\n3\n4\n|1\n||"
+  })
+}
+
+test "names that lost output keeps from being tried together are reported" {
+  with_checker(() => {
+    reject(["1"])
+    Exec.register("check", Script {}, ["2"])  // So nothing is lost until 3 and 4 have passed.
+    reject(["1", "2"])
+    process = start_command("-r -P 1 check", piped_input: numbers_to(4))
+    process.close_output()
+    expect process.wait_for_exit(1m) == 2
+    expect process.stderr().contains("passed, but not tried together: 3 names from 2 to 4\n")
+    expect not process.stderr().contains("budget")
+  })
+}
+
+test "passed names that fail together only once are reported, and stay passed" {
+  with_checker(() => {
+    reject(["1"])
+    Exec.register_once("check", Script { code: 1 }, ["1", "4"])
+    Exec.register_once("check", Script { code: 1 }, ["2", "4"])
+    expect run_command("-r -P 1 check", input: numbers_to(4)).stderr.ends_with(said([
+      "culprit: failed, but each had passed before: 3 names from 2 to 4",
+      "culprit:   it passed when it was run again",
+      "culprit: 4 names in 7 runs: 3 passed, 1 failed, 0 unresolved",
+    ]))
+  })
+}
+
+test "a hidden combination is saved at its batch's place, though it's found last" {
+  with_checker(() => {
+    reject(["1"])
+    reject(["2", "4"])
+    reject(["5", "6"])
+    _ = run_command("-r -n 4 -l out check", input: numbers_to(6))
+    expect read_file("out/combinations") == "2\n4\n\n5\n6\n\n"
   })
 }
 
@@ -562,6 +647,9 @@ fn has_passed_together(wanted: [Text], runs: [List<Text>]) -> Bool {
   runs.any(run => not is_rejected(run) and wanted.all(name => run.has(name)))
 }
 
+// Whether the run has only names of the batch, in the batch's order.
+fn is_part_of(run: [Text], batch: [Text]) -> Bool { run == batch.filter(name => run.has(name)) }
+
 // How the report describes two or more names.
 fn span_of(batch: [Text]) -> Text {
   "{batch.size} names from '{batch[0]}' to '{batch[batch.size - 1]}'"
@@ -620,8 +708,28 @@ fn expect_rules(natures: [Nature], budget: u8?, jobs: Small, max_names: Small) {
       expect not is_rejected(batch.filter(name => passed.has(name)))
     }
 
-    for trial in runs[split_runs.size..] {
-      expect joint.any(batch => trial == batch.filter(name => trial.has(name)))
+    // Once those are narrowed, a batch's passed names get one run together if they need it. Any
+    // other run narrows one of those that failed.
+    var rechecks = List<List<Text>>()
+    for at in split_runs.size..runs.size {
+      trial = runs[at]
+      if rechecks.is_empty() and joint.any(batch => is_part_of(trial, batch)) { continue }
+      if rechecks.any(recheck => is_rejected(recheck) and is_part_of(trial, recheck)) { continue }
+      batch = given.chunks(max_names).first_where(one => is_part_of(trial, one))
+        else panic("a run has names of different batches")
+
+      expect not rechecks.any(recheck => is_part_of(recheck, batch))
+      expect trial.all(name => has_passed_together([name], split_runs))
+      expect not has_passed_together(trial, runs[..at])
+      expect batch.all(name => trial.has(name) or not passed.has(name))
+      expect is_rejected(trial) or trial.all(name => passed.has(name))
+      rechecks.push(trial)
+    }
+
+    hidden = rechecks.filter(recheck => is_rejected(recheck))
+    expect result.stderr.count("each had passed before") == hidden.size
+    for recheck in hidden {
+      expect result.stderr.contains("each had passed before: {span_of(recheck)}\n")
     }
 
     // The report has each bad name and each combination that was saved, with its own run's output.

@@ -2,6 +2,7 @@
 import ./narrowing { Narrowing }
 import ./packing { Batch, is_drawn_from }
 import ./splitting { Outcome }
+import ./untried { Untried }
 
 // `ready` has the indexes of the narrowings that are waiting for their next run.
 pub type Narrower {
@@ -16,8 +17,14 @@ pub data Trial { index: Size, positions: List<Size> }
 // The batches that are being narrowed.
 pub spec fn Narrower.batches(self) -> [Batch] { @narrowings.map(narrowing => narrowing.batch) }
 
+// Those of them that failed although both of their halves passed.
+pub spec fn Narrower.joint_batches(self) -> [Batch] {
+  @narrowings.filter(one => one.cause == :halves_passed).map(one => one.batch)
+}
+
 pub fn Narrower.new(joint_failures: [Batch], budget: Size) -> Narrower {
   claim result.budget_left == budget and result.batches() == joint_failures
+  claim result.joint_batches() == joint_failures
 
   var ready = Deque<Size>()
   for index in 0..joint_failures.size { ready.push_back(index) }
@@ -27,6 +34,30 @@ pub fn Narrower.new(joint_failures: [Batch], budget: Size) -> Narrower {
     budget_left: budget,
   }
 }
+
+// Has each batch's passed names tried together, and narrowed if they fail.
+pub fn Narrower.add(edit self, all_untried: [Untried]) {
+  proved require every one in all_untried {
+    one.positions.size >= 2 and is_drawn_from(one.positions, one.batch)
+  }
+
+  claim @budget_left == old @budget_left and @joint_batches() == (old self).joint_batches()
+  claim @batches() == (old self).batches() + all_untried.map(one => one.batch)
+
+  for one in all_untried {
+    @ready.push_back(@narrowings.size)
+    @narrowings.push(Narrowing.of_untried(one.batch, one.positions))
+  }
+}
+
+// Whether the budget is spent, with a trial still to start or a failure still to be narrowed.
+pub fn Narrower.is_out_of_budget(self) -> Bool {
+  has_unnarrowed = @narrowings.any(one => one.cause is not none and not one.is_done())
+  @budget_left == 0 and (has_unnarrowed or not @ready.is_empty())
+}
+
+// The narrowings in the order of the input, with a packed batch's after those of its parts.
+pub fn Narrower.in_order(self) -> List<Narrowing> { @narrowings.sorted_by(one => one.batch.end) }
 
 // Returns a trial to run. Pass its index to `finish` when it has ended.
 pub fn Narrower.next(edit self) -> Trial? {
@@ -51,6 +82,7 @@ pub fn Narrower.next(edit self) -> Trial? {
 // whose trial had no outcome goes no further.
 pub fn Narrower.finish(edit self, index: Size, outcome: Outcome) -> List<Size>? {
   claim @budget_left == old @budget_left and @batches() == (old self).batches()
+  claim @joint_batches() == (old self).joint_batches()
   claim if outcome is :unknown { identical(self, old self) }
   claim before Narrowing.record(narrowing, has_failed) {
     (old @narrowings).get(index) == narrowing and has_failed == (outcome is not :passed)
@@ -64,12 +96,10 @@ pub fn Narrower.finish(edit self, index: Size, outcome: Outcome) -> List<Size>? 
   copy narrowing.combinations.get(found_before)
 }
 
-// The names that can't be called passed, although their halves did pass.
+// The names that can't be called passed, although each was in a run that succeeded.
 pub fn Narrower.suspects(self) -> List<Size> {
   claim every position: Size {
-    result.has(position) == any narrowing in @narrowings {
-      narrowing.batch.has(position) and not narrowing.has_cleared(position)
-    }
+    result.has(position) == any narrowing in @narrowings { narrowing.holds(position) }
   }
 
   @narrowings.flat_map(narrowing => narrowing.uncleared())

@@ -3,6 +3,8 @@
 // The batch is run again, in case the failure was chance. Then pieces of it are left out in turn,
 // each half the size of the last, and stay out if the rest still fails. The names that remain are a
 // combination. All the others then start over, since they may hold another.
+//
+// Names that have only passed apart get one run together first, and are narrowed if that fails.
 import ./packing { Batch, is_drawn_from }
 
 // The piece of the suspects that the next run leaves out.
@@ -10,10 +12,16 @@ data Piece { start: Size, width: Size } where width >= 1
 
 type Stage = checking | shrinking(Piece) | done
 
-// `suspects` and the rest hold positions of names. Once it's done, `suspects` has those that were
+// What was known of the names when they failed together.
+pub type Cause = halves_passed | each_passed
+
+// `members` are the names of the batch that it's about, and they and the other lists are positions.
+// `cause` is none unless they have failed together. Once it's done, `suspects` has those that were
 // cleared. `failures` and `passes` have the runs so far, for proofs.
 pub type Narrowing {
   pub readonly batch: Batch,
+  pub readonly members: List<Size>,
+  pub readonly cause: Cause?,
   stage: Stage = :checking,
   suspects: List<Size>,
   set_aside: List<Size> = [],
@@ -26,21 +34,29 @@ pub type Narrowing {
   claim if @stage is :shrinking(_) { @suspects.size >= 2 and @failures.has(@suspects) }
   claim if @stage is :shrinking(piece) { can_leave_out(piece, @suspects.size) }
   claim if @stage is :checking { @suspects.size >= 2 }
+  claim if @cause is none { @stage is not :shrinking(_) and @combinations.is_empty() }
+  claim @members.size >= 2 and is_drawn_from(@members, @batch)
+  claim if @cause == :halves_passed {
+    every position: Size { @members.has(position) == @batch.has(position) }
+  }
 
-  // Each name of the batch is in exactly one place, and no other name is in any.
+  // Each member is in exactly one place, and no other name is in any.
   claim every position: Size {
     @suspects.count_of(position)
         + @set_aside.count_of(position)
         + @combinations.sum(combination => combination.count_of(position))
-      == if @batch.has(position) { 1 } else { 0 }
+      == if @members.has(position) { 1 } else { 0 }
   }
 
   claim @stage is :shrinking(_) or @set_aside.is_empty()
   claim if @stage is :done { @suspects.size <= 1 or @passes.has(@suspects) }
 
-// The batch's names that are in no combination.
+// The names of each run that passed.
+pub spec fn Narrowing.successes(self) -> [List<Size>] { @passes }
+
+// The members that are in no combination.
 spec fn Narrowing.is_left_over(self, position: Size) -> Bool {
-  @batch.has(position) and every combination in @combinations { not combination.has(position) }
+  @members.has(position) and every combination in @combinations { not combination.has(position) }
 }
 
 // Whether the name is in no combination, and all such names passed together, or it's the only one.
@@ -53,11 +69,28 @@ pub spec fn Narrowing.has_cleared(self, position: Size) -> Bool {
       })
 }
 
+// Whether the name failed together with others, and hasn't been cleared since.
+pub spec fn Narrowing.holds(self, position: Size) -> Bool {
+  @cause is not none and @members.has(position) and not @has_cleared(position)
+}
+
+// For a batch that failed although both of its halves passed.
 pub fn Narrowing.new(batch: Batch) -> Narrowing {
   require batch.size() >= 2
   claim result.batch == batch and result.failures.is_empty() and result.passes.is_empty()
+  claim result.cause == :halves_passed
 
-  Narrowing { batch, suspects: List.filled_by(batch.size(), index => Size(batch.start + index)) }
+  members = List.filled_by(batch.size(), index => Size(batch.start + index))
+  Narrowing { batch, members, cause: :halves_passed, suspects: members }
+}
+
+// For some names of a batch that have each passed, but haven't been tried together.
+pub fn Narrowing.of_untried(batch: Batch, members: [Size]) -> Narrowing {
+  proved require members.size >= 2 and is_drawn_from(members, batch)
+  claim result.batch == batch and result.members == members and result.cause is none
+  claim result.failures.is_empty() and result.passes.is_empty()
+
+  Narrowing { batch, members, cause: none, suspects: members }
 }
 
 // Returns the names to run next, or none if there's no more to find out.
@@ -80,13 +113,21 @@ pub fn Narrowing.record(edit self, has_failed: Bool) {
       and @passes == if has_failed { old @passes } else { old @passes + [tried] }
   }
 
-  claim @batch == old @batch and (old @combinations).is_prefix_of(@combinations)
+  claim @batch == old @batch and @members == old @members
+  claim (old @combinations).is_prefix_of(@combinations)
+  claim @cause == if old @cause is none and has_failed { :each_passed } else { old @cause }
 
   tried = @next_run() else panic("there's a run until it's done")
   if has_failed {
     @failures = proof_only(@failures + [tried])
   } else {
     @passes = proof_only(@passes + [tried])
+  }
+
+  // That first failure stands where a whole batch's does, so the names are run again.
+  if has_failed and @cause is none {
+    @cause = :each_passed
+    return
   }
 
   from_piece = match @stage {
@@ -148,12 +189,18 @@ pub fn Narrowing.undecided(self) -> List<Size> {
   if @is_done() { [] } else { (@suspects + @set_aside).sorted() }
 }
 
-// The names that can't be called passed, although their halves did pass.
-pub fn Narrowing.uncleared(self) -> List<Size> {
-  claim every position: Size {
-    result.has(position) == (@batch.has(position) and not @has_cleared(position))
-  }
+// The names that are in no combination, once it's done.
+pub fn Narrowing.cleared(self) -> List<Size> {
+  claim result.size <= 1 or @successes().has(result)
 
+  if @is_done() { copy @suspects } else { [] }
+}
+
+// The names that can't be called passed, although each was in a run that succeeded.
+pub fn Narrowing.uncleared(self) -> List<Size> {
+  claim every position: Size { result.has(position) == @holds(position) }
+
+  if @cause is none { return [] }
   combined = @combinations.flat_map(combination => copy combination)
   prove every position: Size {
     combined.count_of(position) == @combinations.sum(combination => combination.count_of(position))

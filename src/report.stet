@@ -6,6 +6,7 @@ import ./names { Name }
 import ./narrowing { Narrowing }
 import ./packing { Batch, Room }
 import ./splitting { Splitter }
+import ./untried { Untried }
 import ./verdicts { Verdict, list_of }
 
 // Quotes a name as bash would read it, on one line and with nothing that a terminal would act on.
@@ -23,7 +24,16 @@ pub fn described(names: [Name]) -> Text {
   require not names.is_empty()
 
   if names.size == 1 { return quoted(names[0]) }
-  "{names.size.with_commas()} names from {quoted(names[0])} to {quoted(names[names.size - 1])}"
+  span(names.size, names[0], names[names.size - 1])
+}
+
+// Like `described`, for two or more names that needn't be neighbors.
+fn described_at(names: [Name], positions: [Size]) -> Text {
+  span(positions.size, names[positions[0]], names[positions[positions.size - 1]])
+}
+
+fn span(count: Size, first: [u8], last: [u8]) -> Text {
+  "{count.with_commas()} names from {quoted(first)} to {quoted(last)}"
 }
 
 pub fn listed(names: [Name], positions: [Size]) -> Text {
@@ -96,12 +106,15 @@ pub fn findings(names: [Name], room: Room, splitter: Splitter, verdicts: [Verdic
   lines
 }
 
-// Reports a batch whose halves both passed, and then what narrowing it has shown.
+// Reports names that had passed apart, if they failed together, and what narrowing has shown.
 pub fn joint_failure(names: [Name], narrowing: Narrowing) -> List<Text> {
-  batch = narrowing.batch
-  var lines: List<Text> = [
-    "failed, but both halves passed: {described(names[batch.start..batch.end])}",
-  ]
+  cause = narrowing.cause else return []
+  surprise = match cause {
+    :halves_passed => "both halves passed"
+    :each_passed => "each had passed before"
+  }
+
+  var lines: List<Text> = ["failed, but {surprise}: {described_at(names, narrowing.members)}"]
   for combination in narrowing.combinations {
     lines.push("  unresolved (fail together): {listed(names, combination)}")
   }
@@ -116,6 +129,10 @@ pub fn joint_failure(names: [Name], narrowing: Narrowing) -> List<Text> {
   }
 
   lines
+}
+
+pub fn not_tried_together(names: [Name], untried: Untried) -> Text {
+  "passed, but not tried together: {described_at(names, untried.positions)}"
 }
 
 pub fn totals(verdicts: [Verdict], run_count: Int) -> Text {

@@ -85,10 +85,11 @@ pub fn Session.split(edit self, names: [Name], edit splitter: Splitter) {
 }
 
 // Runs trials until the narrower has no more. The output of one that passes is dropped, since its
-// names' output was printed when their halves passed.
+// names' output was printed when they first passed.
 pub fn Session.narrow(edit self, names: [Name], edit narrower: Narrower) {
   claim exec.start.calls.size == old narrower.budget_left - narrower.budget_left
   claim narrower.batches() == (old narrower).batches()
+  claim narrower.joint_batches() == (old narrower).joint_batches()
   claim before Pool<Size>.start(pool, _, given) {
     pool.checker == old @checker and every room: Room {
       if every batch in (old narrower).batches() { fits(batch, names, room) } { room.holds(given) }
@@ -136,7 +137,10 @@ pub fn Session.narrow(edit self, names: [Name], edit narrower: Narrower) {
     ended = pool.next_ended() else break
     index = ended.key
     outcome = @note_end(ended.status)
-    if outcome is :failed { last_failures[index] = ended }
+
+    // The failure that starts a narrowing isn't shown, just as that of a batch that's split isn't.
+    is_narrowing = narrower.narrowings[index].cause is not none
+    if outcome is :failed and is_narrowing { last_failures[index] = ended }
     if narrower.finish(index, outcome) is some(combination) {
       failure = last_failures.swap_remove(index) else panic("a combination is a run that failed")
       subject = report.listed(names, combination)

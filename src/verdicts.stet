@@ -54,8 +54,8 @@ spec fn was_in_a_success(runs: [Run], position: Int) -> Bool {
   }
 }
 
-// Returns a verdict for each of `count` names. The `suspects` are those that may be why a batch
-// failed whose halves passed.
+// Returns a verdict for each of `count` names. The `suspects` are those that may be why names
+// failed together that had each passed.
 pub fn judge(count: Size, runs: [Run], suspects: [Size]) -> List<Verdict> {
   require runs.all(run => run.batch.end <= count)
   claim result.size == count

@@ -35,6 +35,13 @@ expect_text err '99 passed, 1 failed, 0 unresolved'
 sort -n out > sorted
 grep -vx 42 numbers | cmp - sorted
 
+# A bad name doesn't hide a combination, and no output is printed again for the run that finds it.
+hidden='case " $* " in *" 1 "*) exit 1;; *" 2 "*"4 "*) exit 1;; esac; echo ok "$@"'
+seq 4 | expect_exit 1 "$PROGRAM" -r -P 1 --lists lists sh -c "$hidden" sh
+expect_text err 'failed, but each had passed before: 3 names from 2 to 4'
+printf 'ok 2\nok 3 4\n' | cmp - out
+echo 3 | cmp - lists/passed
+
 # A command that can't be started is no name's fault.
 echo 'exit 1' > script
 expect_exit 2 "$PROGRAM" -r ./script < numbers
