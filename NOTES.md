@@ -1,8 +1,5 @@
 # Notes
 
-## Open questions about the spec
-- **Has a name passed if its run's output was lost?** It has, so that a command which isn't safe to repeat isn't run on it again. The report says that output was lost, but not whose, so running `unresolved` again won't bring it back. The alternative is to call those names unresolved.
-
 ## Rules that must always hold
 1. Every name that I give ends up in exactly one list: passed, failed or unresolved.
 2. A name is called bad only if it failed alone, and passed only if it was in a run that succeeded.
@@ -13,6 +10,7 @@
 7. Standard output has the output of the runs that succeeded, each one whole, and no name's output twice. The exception is output that couldn't be written, or was still unread 5 seconds after a signal, which is reported as lost.
 8. Without `--allow-dashes`, no run is given a name that starts with a dash.
 9. The passed names of a batch, if there are two or more, were all in one successful run, unless the report says that they weren't tried together.
+10. Every passed name has its output printed whole, or is in `unprinted`.
 
 ## Other rules
 - Nothing runs until the input has ended. With no names, the command isn't run at all.
@@ -30,6 +28,7 @@
 - If that run fails, the report says that `each had passed before`, and the names are narrowed, reported and saved as those of a batch whose halves both passed are, beginning with running them again. They come after any other combinations of the same batch.
 - If the budget, a signal or other trouble keeps that run from starting or finishing, the names stay passed, and the report says that they were `not tried together`. The advice to raise the budget follows only if none was left to start it.
 - After a command that can't be run, or lost output, no new run starts, and those under way finish.
+- Lost output changes no name's verdict, so that a command which isn't safe to repeat isn't run on it again. The report has a line for each successful run whose standard output was due and wasn't written whole, and `unprinted` has its names, even one that's unresolved as part of a batch whose halves both passed. A run that printed nothing, or lost only its errors, isn't among them.
 - After a signal, printing goes on for about 5 seconds. An output that's still unread then is cut off, perhaps in mid-line.
 - A run has /dev/null as its input, its own process group, and the user's variables apart from those that begin with `STET_`. A checker that needs one of those has to be written as `env STET_X=… checker`.
 - A run is over when the command has exited and its standard output has closed, and has no time limit. Its errors are read for 200 ms more, and any that a leftover process writes later are dropped without a word.

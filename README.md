@@ -31,11 +31,12 @@ Here's a checker that rejects 13, and rejects 600 together with 900:
 | `-P`, `--jobs N` | The most runs at once, by default one for each CPU. |
 | `-n`, `--max-names N` | The most names in a run, by default all that fit. |
 | `--allow-dashes` | Run names that start with `-`, unchanged. Otherwise one such name stops everything, since COMMAND could take it for an option and check nothing. Putting `./` before it is safer. |
-| `-l`, `--lists FOLDER` | Save the files `passed`, `failed`, `unresolved` and `combinations` there. They have the input's separator, so they can be piped back in. In the last, an empty name ends each combination. |
+| `-l`, `--lists FOLDER` | Save the files `passed`, `failed`, `unresolved`, `combinations` and `unprinted` there. They have the input's separator, so they can be piped back in. In `combinations`, an empty name ends each one. |
 
 - A name has **passed** if it was in a run that exited with 0, and **failed** if it failed alone.
 - Any other is **unresolved**, and the report says why. That includes the names of a combination.
-- **Standard output** gets the output of each successful run, whole, as the run ends. **Standard error** gets those runs' errors, all that the isolated or unsplit failures printed, and the report.
+- **Standard output** gets the output of each successful run, whole, as the run ends. If one can't be written whole, its names stay passed, the report says whose it was, and they're saved in `unprinted`.
+- **Standard error** gets those runs' errors, all that the isolated or unsplit failures printed, and the report.
 - **The exit code** is 0 if every name passed and no run failed, and otherwise 1. It's 2 for a wrong option, unreadable input, a refused name, a command that can't be run, or lost output or lists. After Ctrl-C, SIGTERM or SIGHUP, it stops the runs, reports, saves the lists and ends by that signal.
 
 A bad name or a combination could hide another combination, so what's left of a batch that failed is run together at the end, and narrowed if it fails. If the budget, a signal or other trouble prevents that, those names stay passed, and the report says `passed, but not tried together`. Names from different batches are never tried together, so a combination that spans batches is missed. [NOTES.md](NOTES.md) has the finer rules.
@@ -53,6 +54,7 @@ These hold for any names, outcomes and order of runs. The numbers are those of t
 7. **Output.** Apart from `--help`, standard output is written only after a splitting run has succeeded, and no name is in two of those. No run can write to it directly.
 8. **Dashes.** Without `--allow-dashes`, no run is given a name that starts with a dash.
 9. **Passed together.** Given the record and the verdicts, every packed batch is found that has two or more passed names and no successful run with all of them, along with exactly those names. That's asked once to choose the last runs, and again of the final verdicts for the report.
+10. **Lost output.** If a write to standard output fails, the run that was being printed is noted as unprinted.
 
 It's also proved that Ctrl-C, SIGTERM and SIGHUP are being caught when a run starts, when the lists are saved and when the totals are reported. What's done about them is only tested.
 
@@ -66,6 +68,7 @@ Generated inputs run the whole program against a fake checker, whose runs overla
 - That the passed names of a batch are run together only when they need it, and that the report names those that weren't.
 - That a run which was stopped is recorded as neither a success nor a failure, even if its command exited with 0.
 - That each ending and each piece of output is matched with its own run, and that each success is printed whole and once.
+- That a run is noted too if its output was lost before it could be written, and that just the runs which were noted reach the report and `unprinted`.
 - The last steps, which hand the record and the held names to the verdicts, and those to the lists. So too the report, including that it names every batch whose halves both passed, the `combinations` file, and the exit code.
 - That one name with a dash in front keeps all the others from running, and leaves the lists as they were.
 - Reading the input, the variables and the stack's limit, and that the limit matches the real kernel's and the batches come close to it.

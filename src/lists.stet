@@ -1,12 +1,19 @@
-// Saves the three lists, and the combinations, as files that another program can read.
+// Saves the three lists, the combinations and the unprinted names, for another program to read.
 import file_changes
 import io
 import ./names { Name, Separator }
 import ./narrowing { Narrowing }
+import ./packing { Batch }
 import ./verdicts { Verdict, list_of }
 
 // The contents of each file. In `combinations`, an empty name ends each combination.
-pub data Lists { passed: List<u8>, failed: List<u8>, unresolved: List<u8>, combinations: List<u8> }
+pub data Lists {
+  passed: List<u8>,
+  failed: List<u8>,
+  unresolved: List<u8>,
+  combinations: List<u8>,
+  unprinted: List<u8>,
+}
 
 // The names that have this verdict, in the order of the input.
 spec fn names_judged(all_names: [Name], verdicts: [Verdict], wanted: Verdict) -> [Name] {
@@ -19,6 +26,7 @@ pub fn Lists.new(
   all_names: [Name],
   verdicts: [Verdict],
   narrowings: [Narrowing],
+  unprinted: [Batch],
   separator: Separator,
 ) -> Lists {
   claim result.passed == names.written(names_judged(all_names, verdicts, :passed), separator)
@@ -39,6 +47,9 @@ pub fn Lists.new(
     failed: joined(all_names, list_of(verdicts, :failed), separator),
     unresolved: joined(all_names, list_of(verdicts, :unresolved), separator),
     combinations,
+    unprinted: unprinted.flat_map(
+      batch => names.join(all_names[batch.start..batch.end], separator)
+    ),
   }
 }
 
@@ -60,5 +71,6 @@ pub fn Lists.save(self, folder: Path) {
   io.save("{folder}/failed", @failed)
   io.save("{folder}/unresolved", @unresolved)
   io.save("{folder}/combinations", @combinations)
+  io.save("{folder}/unprinted", @unprinted)
   io.save("{folder}/passed", @passed)
 }

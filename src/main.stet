@@ -47,7 +47,7 @@ data Options {
   jobs: JobCount?,        // how many runs at once, by default one for each CPU
   max_names: NameCount?,  // the most names in a run, by default all that fit
   allow_dashes: Bool,     // run names that start with a dash, which COMMAND may take for options
-  lists: cli.File?,       // save the lists in this folder, as passed, failed and unresolved
+  lists: cli.File?,       // save passed, failed, unresolved, combinations and unprinted there
   program: cli.Setting,
   arguments: cli.Rest,
 } where repeatable or budget is none, "--budget needs --repeatable"
@@ -203,9 +203,10 @@ fn conclude(
 ) -> Ending {
   judged = verdicts.judge(all_names.size, splitter.runs, narrower.suspects())
   narrowings = narrower.in_order()
+  unprinted = session.unprinted.sorted_by(batch => batch.start)
   var troubles = copy session.troubles
   if options.lists?.path() is some(path) {
-    Lists(all_names, judged, narrowings, options.separator()).save(path) catch e {
+    Lists(all_names, judged, narrowings, unprinted, options.separator()).save(path) catch e {
       troubles.push("can't save the lists: {e}")
     }
   }
@@ -220,6 +221,7 @@ fn conclude(
   }
 
   if advice(options, splitter, narrower) is some(line) { say(line) }
+  for batch in unprinted { say(report.lost_output(all_names, batch)) }
   for trouble in troubles { say(trouble) }
   say(report.totals(judged, session.run_count))
 

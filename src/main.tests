@@ -409,14 +409,34 @@ test "no more runs start once the output has no reader" {
   })
 }
 
+test "the runs whose output was lost are reported and saved in order, but not a silent one" {
+  with_checker(() => {
+    Exec.register("check", Script { steps: [:sleep(1s), :stdout("late\n")] }, ["a"])
+    Exec.register("check", Script { steps: [:stderr("a remark\n")] }, ["c"])
+    process = start_command("-0 -n 2 -P 3 -l out check", piped_input: "a\0b\0c\0d\0e\ne\0")
+    process.close_output()
+    expect process.wait_for_exit(1m) == 2
+    expect process.stderr().lines().filter(line => line.contains("its output")) == [
+      "culprit: passed, but its output was lost: 2 names from a to b",
+      `culprit: passed, but its output was lost: $'e\ne'`,
+    ]
+    expect read_file("out/passed") == "a\0b\0c\0d\0e\ne\0"
+    expect read_file("out/unprinted") == "a\0b\0e\ne\0"
+
+    expect run_command("-l out check", input: "a\n").exit_code == 0
+    expect read_file("out/unprinted") == ""
+  })
+}
+
 test "narrowing doesn't start once the output has no reader" {
   with_checker(() => {
     reject(["a", "b"])
-    process = start_command("-r -P 2 check", piped_input: "a\nb\n")
+    process = start_command("-r -P 2 -l out check", piped_input: "a\nb\n")
     process.close_output()
     expect process.wait_for_exit(1m) == 2
     expect process.stderr().contains("both halves passed: 2 names from a to b")
     expect process.stderr().ends_with("2 names in 3 runs: 0 passed, 0 failed, 2 unresolved\n")
+    expect read_file("out/unprinted") == "a\nb\n"
   })
 }
 
@@ -574,6 +594,19 @@ test "whatever fails, the lists are all from one session, or the passed one is m
   })
 }
 
+test "whatever fails, an earlier session's unprinted names aren't left beside a new passed list" {
+  with_checker(() => {
+    earlier = start_command("-l out check", piped_input: "b\n")
+    earlier.close_output()
+    expect earlier.wait_for_exit(1m) == 2 and read_file("out/unprinted") == "b\n"
+    simulate(() => { _ = run_command("-l out check", input: "a\n") })
+    if read_file("out/passed") is some(passed) {
+      expect (read_file("out/unprinted") == "b\n") == (passed == "b\n")
+      expect read_file("out/unprinted") is not none
+    }
+  })
+}
+
 test "a signal stops the runs, blames no name, and still leaves the lists" {
   with_checker(() => {
     Exec.register(
@@ -687,6 +720,7 @@ fn expect_rules(natures: [Nature], budget: u8?, jobs: Small, max_names: Small) {
       == successes.map(run => output_for(run)).sorted()
     expect successes.all(run => result.stderr.count(output_for(run).upper_ascii()) == 1)
     expect given.all(name => result.stdout.count("{name};") <= 1)
+    expect saved("unprinted").is_empty()
 
     // A batch's passed names were all in one successful run, or the report says that they weren't.
     var untried = 0

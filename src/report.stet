@@ -135,6 +135,10 @@ pub fn not_tried_together(names: [Name], untried: Untried) -> Text {
   "passed, but not tried together: {described_at(names, untried.positions)}"
 }
 
+pub fn lost_output(names: [Name], batch: Batch) -> Text {
+  "passed, but its output was lost: {described(names[batch.start..batch.end])}"
+}
+
 pub fn totals(verdicts: [Verdict], run_count: Int) -> Text {
   counts =
     Verdict.all.map(verdict => "{list_of(verdicts, verdict).size.with_commas()} {verdict.name}")

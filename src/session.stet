@@ -13,12 +13,14 @@ import ./splitting { Outcome, Splitter }
 import ./spool { Spool }
 
 // `troubles` are failures of this program's own, such as lost output. After one, no new run starts,
-// but those under way may finish, since the command may not be safe to interrupt.
+// but those under way may finish, since the command may not be safe to interrupt. `unprinted` has
+// the successful runs whose standard output wasn't written whole.
 pub type Session {
   pub readonly checker: Checker,
   errors: Errors,
   pub readonly run_count: Size = 0,
   pub readonly troubles: List<Text> = [],
+  pub readonly unprinted: List<Batch> = [],
 }
 
 pub fn Session.new(checker: Checker) -> Session {
@@ -76,7 +78,7 @@ pub fn Session.split(edit self, names: [Name], edit splitter: Splitter) {
     outcome = @note_end(ended.status)
     was_split = splitter.finish(batch, outcome)
     if outcome is :passed {
-      pool.tend_during(() => @pass_on(ended.output))
+      pool.tend_during(() => @pass_on(batch, ended.output))
     } else if outcome is :failed and not was_split {
       subject = report.described(names[batch.start..batch.end])
       pool.tend_during(() => @show_failure(subject, ended.status, ended.output))
@@ -203,8 +205,12 @@ fn Session.note_end(edit self, status: exec.ExitStatus) -> Outcome {
 }
 
 // A run that succeeded just before a signal still gets its output out.
-fn Session.pass_on(edit self, output: Output) {
+fn Session.pass_on(edit self, batch: Batch, output: Output) {
+  // No write can fail without the run being noted.
+  claim if io.write_stdout failed _ { @unprinted == old @unprinted + [batch] }
+
   as_cleanup(() => output.stdout.read_with(piece => io.write_stdout(piece))) catch e {
+    @unprinted.push(batch)
     @note_loss(e)
   }
 
