@@ -188,6 +188,12 @@ fn search(all_names: [Name], edit session: Session, edit splitter: Splitter) -> 
   session.narrow(all_names, edit narrower)
   judged = verdicts.judge(all_names.size, splitter.runs, narrower.suspects())
   narrower.add(untried.find(splitter.packed, judged, splitter.runs, narrower.narrowings))
+  prove every room: Room {
+    if every batch in splitter.packed { fits(batch, all_names, room) } {
+      every batch in narrower.batches() { fits(batch, all_names, room) }
+    }
+  }
+
   session.narrow(all_names, edit narrower)
   narrower
 }

@@ -117,8 +117,6 @@ pub fn Session.narrow(edit self, names: [Name], edit narrower: Narrower) {
 
   var pool = Pool<Size>.new(@checker), last_failures = Map<Size, Ended<Size>>()
   loop {
-    invariant exec.start.calls.size == old narrower.budget_left - narrower.budget_left
-
     while @may_start() and pool.has_room() and narrower.next() is some(trial) {
       // Each trial that's paid for is started once.
       invariant exec.start.calls.size == old narrower.budget_left - narrower.budget_left
