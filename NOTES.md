@@ -2,7 +2,7 @@
 
 ## Rules that must always hold
 1. Every name that I give ends up in exactly one list: passed, failed or unresolved.
-2. A name is called bad only if it failed alone, and passed only if it was in a run that succeeded.
+2. A name is called bad only if it failed or timed out alone, and passed only if it was in a run that succeeded.
 3. A failing batch whose halves both pass is reported as such.
 4. No name is run twice unless I said that the command is safe to repeat, and the repeats stay within my budget.
 5. No run is given more than the system's argument size limit.
@@ -11,6 +11,8 @@
 8. Without `--allow-dashes`, no run is given a name that starts with a dash.
 9. The passed names of a batch, if there are two or more, were all in one successful run, unless the report says that they weren't tried together.
 10. Every passed name has its output printed whole, or is in `unprinted`.
+11. No run times out before its limit, or is still going 3 seconds after it, unless this program is suspended.
+12. A run that timed out never passes a name, reaches standard output or is reported as a combination.
 
 ## Other rules
 - Nothing runs until the input has ended. With no names, the command isn't run at all.
@@ -31,8 +33,15 @@
 - Lost output changes no name's verdict, so that a command which isn't safe to repeat isn't run on it again. The report has a line for each successful run whose standard output was due and wasn't written whole, and `unprinted` has its names, even one that's unresolved as part of a batch whose halves both passed. A run that printed nothing, or lost only its errors, isn't among them.
 - After a signal, printing goes on for about 5 seconds. An output that's still unread then is cut off, perhaps in mid-line.
 - A run has /dev/null as its input, its own process group, and the user's variables apart from those that begin with `STET_`. A checker that needs one of those has to be written as `env STET_X=… checker`.
-- A run is over when the command has exited and its standard output has closed, and has no time limit. Its errors are read for 200 ms more, and any that a leftover process writes later are dropped without a word.
+- A run is over when the command has exited and its standard output has closed. Its errors are read for 200 ms more, and any that a leftover process writes later are dropped without a word.
 - At a signal a run's group gets SIGTERM, and SIGKILL once the run is over, or after 2 seconds. So a leftover process that holds neither stream is killed as soon as the command has gone. Ctrl-Z doesn't pause the runs, and `kill -9` ends each command but not what it started.
+- A number of seconds is digits with at most one point, so `.5` will do, but not `+1`, `1e3` or `1s`. A limit is kept to the microsecond.
+- A run that isn't over at its limit has timed out, however its command exits. Its group gets SIGTERM, and SIGKILL once the run is over, or after 2 seconds. What it prints until then is kept. A process that has left the group isn't signaled, and is waited for no longer than that. One that SIGKILL doesn't end is given up on half a second later.
+- Time spent suspended by Ctrl-Z counts toward a limit, but a run that's then found to be over keeps its own result.
+- A run that has timed out stays so if a signal comes before it's gone or shown. One that a signal stops first is unresolved, even if its limit passes while it's being stopped.
+- A batch that timed out is split as a failed one is, but isn't narrowed if both halves pass. The report's lines for those come in the order of the input, after the combinations.
+- A narrowing stops at a run that times out, and its names that aren't in a combination are unresolved. That brings no advice to raise the budget, even if the run was the last one allowed.
+- A batch's passed names aren't run together if exactly those names have timed out together, whether the batch itself failed or timed out. Then, or if that run times out, they stay passed and are reported as `not tried together`, with no advice.
 - Runs share any other descriptors that the shell opened, as for `3> log`. A pipe such as `<(…)` is used up by the first run that reads it, so a command that needs one isn't safe to repeat.
 - Fewer jobs run than were asked for if the limit on open files is too low for them.
 - A run's output waits in `$TMPDIR` or /tmp once it's over 8 MiB.
