@@ -6,3 +6,4 @@ limits src/main.stet
   may edit $--lists, $TMPDIR, /tmp
   may run anything
   only src/pool may use exec.any_program
+  only src/timer may use unix.ProcessControl.signal_group

@@ -5,14 +5,16 @@ import system
 import tasks
 import ./names { Name }
 import ./spool { Spool }
+import ./time_limit { TimeLimit }
+import ./timer { Timer, grace }
 
-// How long an interrupted run has between SIGTERM and SIGKILL.
-const grace = 2s
+// A run has to be over 3 seconds after its limit, even if its command is stuck in the kernel.
+const stop_in_time = exec.StopOptions { grace, after_kill: 500ms }
 
 pub type JobCount = Int where it >= 1
 
 // The command that gets the names after its own arguments, and how many copies may run at once.
-pub data Checker { program: Text, arguments: List<Text>, jobs: JobCount }
+pub data Checker { program: Text, arguments: List<Text>, jobs: JobCount, limit: TimeLimit? = none }
 
 // Returns how many runs this program can hold open, given its limit on open files. Each takes two
 // pipes, a handle on its process and up to two temporary files.
@@ -31,16 +33,24 @@ pub data Output { stdout: Spool, stderr: Spool }
 pub data Ended<K> { key: K, status: exec.ExitStatus, output: Output }
 
 // Each run has a key of the caller's, which no other that's still running may share. `outputs` has
-// those that are running, and `ended` those that `next_ended` has yet to return.
+// those that are running, `timers` those of them with a limit, and `ended` those that `next_ended`
+// has yet to return.
 pub type Pool<K: Key> {
   pub readonly checker: Checker,
   children: Children<K>,
   outputs: Map<K, Output>,
+  timers: Map<K, Timer>,
   ended: Deque<Ended<K>>,
 }
 
 pub fn Pool.new<K: Key + Copy>(checker: Checker) -> Pool<K> {
-  Pool { checker, children: Children<K>.new(max_queued_bytes: 0), outputs: Map(), ended: Deque() }
+  Pool {
+    checker,
+    children: Children<K>.new(max_queued_bytes: 0),
+    outputs: Map(),
+    timers: Map(),
+    ended: Deque(),
+  }
 }
 
 pub fn Pool.has_room<K: Key>(self) -> Bool { @outputs.size + @ended.size < @checker.jobs }
@@ -68,16 +78,21 @@ pub fn Pool.start<K: Key + Copy>(edit self, key: K, names: [Name]) {
   }
 
   started = exec.start(exec.any_program(@checker.program, arguments), options)
-  if not @children.add(key, started, stop: exec.StopOptions { grace }) {
-    panic("two runs have the same key")
+  if @checker.limit is some(limit) and started is :started(child) {
+    @timers[key] = Timer.start(child.id(), limit.for_run(names.size))
   }
 
+  stop = if @checker.limit is none { exec.StopOptions { grace } } else { stop_in_time }
+  if not @children.add(key, started, stop: stop) { panic("two runs have the same key") }
   @outputs[key] = Output { stdout: Spool.new(), stderr: Spool.new() }
+  @keep_up()
 }
 
 // Waits for a run to end. Returns none if nothing is running. Once the task is canceled, the runs
-// are stopped, and end as `:canceled` however they exit.
+// are stopped, and end as `:canceled` however they exit. One that wasn't over at its limit ends as
+// `:timed_out`, whatever happens next.
 pub fn Pool.next_ended<K: Key + Copy>(edit self) -> Ended<K>? {
+  @keep_up()
   while @ended.is_empty() and not @outputs.is_empty() {
     if tasks.is_canceled() { @stop_runs() } else { @collect() }
   }
@@ -85,8 +100,8 @@ pub fn Pool.next_ended<K: Key + Copy>(edit self) -> Ended<K>? {
   @ended.pop_front()
 }
 
-// Does `work`, which may wait. Meanwhile the runs' ends are noted as they come, and a cancel stops
-// the runs at once.
+// Does `work`, which may wait. Meanwhile the runs' ends are noted as they come, their limits are
+// kept, and a cancel stops the runs at once.
 pub fn Pool.tend_during<K: Key + Copy>(edit self, work: fn()) {
   finished = tasks.Notify.new()
   tasks.cancel_when_with(
@@ -104,9 +119,19 @@ pub fn Pool.tend_during<K: Key + Copy>(edit self, work: fn()) {
   )
 }
 
-// Waits for output or for an end, and keeps all that has come.
-fn Pool.collect<K: Key + Copy>(edit self) {
-  @children.wait()
+// Looks after the runs without waiting, since a long series of starts or ends could outlast a
+// limit.
+fn Pool.keep_up<K: Key + Copy>(edit self) {
+  if not @timers.is_empty() { @collect(patience: 0s) }
+}
+
+// Waits for output, an end or a timer, and keeps all that has come.
+fn Pool.collect<K: Key + Copy>(edit self, patience: Duration = forever) {
+  // The clock is read first, so that a run times out only if it's seen going after its limit.
+  now = Clock.monotonic()
+  var wait = patience
+  for _, timer in @timers { wait = min(wait, timer.time_left(now)) }
+  tasks.limit_waits(wait, () => @children.wait())
   while @children.next() is some(event) {
     match event {
       :output(key, bytes) => @output_of(key).stdout.add(bytes)
@@ -114,6 +139,10 @@ fn Pool.collect<K: Key + Copy>(edit self) {
       :exited(key, result) => @end(key, result.status)
       :writable(_) => panic("nothing is sent to a run")
     }
+  }
+
+  for key, edit timer in @timers {
+    if timer.is_time_to_stop(now) { @children.stop(key) }
   }
 }
 
@@ -128,7 +157,8 @@ fn Pool.end<K: Key + Copy>(edit self, key: K, status: exec.ExitStatus) {
   from key
 
   output = @outputs.swap_remove(key) else panic("each run has an output")
-  @ended.push_back(Ended { key, status, output })
+  has_timed_out = @timers.swap_remove(key) is some(timer) and timer.finish()
+  @ended.push_back(Ended { key, status: if has_timed_out { :timed_out } else { status }, output })
 }
 
 fn Pool.output_of<K: Key>(self, key: K) -> edit Output {
