@@ -17,6 +17,7 @@ import ./report
 import ./session { Session }
 import ./splitting { Splitter }
 import ./spool { Spool }
+import ./time_limit { Seconds, TimeLimit }
 import ./untried
 import ./verdicts
 
@@ -41,16 +42,20 @@ const time_to_stop = 30s
 
 // Runs COMMAND on the names from standard input, many at a time, and finds those that make it fail.
 data Options {
-  null: Bool,             // names end with NUL, as from find -print0, and not with a newline
-  repeatable: Bool,       // COMMAND is safe to repeat, so split the batches that fail
-  budget: Size?,          // the most runs to spend on repeats, by default 1000
-  jobs: JobCount?,        // how many runs at once, by default one for each CPU
+  null: Bool,  // names end with NUL, as from find -print0, and not with a newline
+  repeatable: Bool,  // COMMAND is safe to repeat, so split the batches that fail
+  budget: Size?,  // the most runs to spend on repeats, by default 1000
+  jobs: JobCount?,  // how many runs at once, by default one for each CPU
   max_names: NameCount?,  // the most names in a run, by default all that fit
-  allow_dashes: Bool,     // run names that start with a dash, which COMMAND may take for options
-  lists: cli.File?,       // save passed, failed, unresolved, combinations and unprinted there
+  timeout: Seconds?,  // stop a run that isn't over after this long, by default never
+  timeout_per_name: Seconds?,  // add this much to --timeout for each name in the run
+  allow_dashes: Bool,  // run names that start with a dash, which COMMAND may take for options
+  lists: cli.File?,  // save passed, failed, unresolved, combinations and unprinted there
   program: cli.Setting,
   arguments: cli.Rest,
-} where repeatable or budget is none, "--budget needs --repeatable"
+}
+  where repeatable or budget is none, "--budget needs --repeatable",
+    timeout is not none or timeout_per_name is none, "--timeout-per-name needs --timeout"
 
 Options is cli.Cli {
   null as "-0 --null",
@@ -58,6 +63,8 @@ Options is cli.Cli {
   budget as "-b --budget RUNS",
   jobs as "-P --jobs N",
   max_names as "-n --max-names N",
+  timeout as "-t --timeout SECONDS",
+  timeout_per_name as "--timeout-per-name SECONDS",
   allow_dashes as "--allow-dashes",
   lists as "-l --lists FOLDER",
   program as "COMMAND",
@@ -77,7 +84,8 @@ fn Options.retry_budget(self) -> Size {
 
 fn Options.checker(self) -> Checker {
   jobs = min(@jobs else unix.Process.cpu_count(), pool.most_jobs(soft_limit(:files)))
-  Checker { program: @program.text(), arguments: @arguments.texts(), jobs }
+  limit = @timeout.map(per_run => TimeLimit { per_run, per_name: @timeout_per_name })
+  Checker { program: @program.text(), arguments: @arguments.texts(), jobs, limit }
 }
 
 table Ending  | exit_code: u8 {
@@ -229,9 +237,11 @@ fn conclude(
   if advice(options, splitter, narrower) is some(line) { say(line) }
   for batch in unprinted { say(report.lost_output(all_names, batch)) }
   for trouble in troubles { say(trouble) }
+  if session.timeout_count > 0 { say(report.timeouts(session.timeout_count)) }
   say(report.totals(judged, session.run_count))
 
   if not troubles.is_empty() { return :trouble }
+  if session.timeout_count > 0 { return :some_failed }
   is_clean = judged.all(verdict => verdict is :passed) and narrowings.is_empty()
   if is_clean { :all_passed } else { :some_failed }
 }

@@ -629,6 +629,131 @@ test "a signal stops the runs, blames no name, and still leaves the lists" {
   })
 }
 
+// Makes `check` take an hour whenever it's given all of these names.
+fn hang(together: [Text]) {
+  Exec.register("check", Script { steps: [:stdout("so far\n"), :sleep(1h)] }, together)
+}
+
+test "without --timeout, a run takes as long as it likes" {
+  with_checker(() => {
+    hang(["a"])
+    expect start_command("check", piped_input: "a\n").wait_for_exit(2h) == 0
+  })
+}
+
+test "a name that hangs is isolated, and what it printed is shown as a failure's is" {
+  with_checker(() => {
+    reject(["4"])
+    hang(["2"])
+    expect run_command("-r -P 1 -t 1 -l out check", input: numbers_to(4)) == CommandResult {
+      exit_code: 1,
+      stdout: "fine\nfine\n",
+      stderr: said([
+        "culprit: 2: timed out",
+        "so far",
+        "culprit: 4: exit code 3",
+        "no good",
+        "culprit: timed out alone: 2",
+        "culprit: failed alone: 4",
+        "culprit: 3 runs timed out",
+        "culprit: 4 names in 8 runs: 2 passed, 2 failed, 0 unresolved",
+      ]),
+    }
+
+    expect saved_lists() == "1\n3\n|2\n4\n||"
+  })
+}
+
+test "a batch that timed out and can't be split is unresolved, with the usual advice" {
+  with_checker(() => {
+    hang(["2"])
+    (options, remedy) = each(
+      ("", "if the command is safe to repeat, --repeatable splits the batches that fail"),
+      ("-r -b 1", "the budget ran out; raise --budget to go further"),
+    )
+    expect run_command("{options} -n 2 -P 1 --timeout 1 check", input: "1\n2\n3\n5\n")
+      == CommandResult {
+        exit_code: 1,
+        stdout: "fine\n",
+        stderr: said([
+          "culprit: 2 names from 1 to 2: timed out",
+          "so far",
+          "culprit: unresolved (timed out as a batch that wasn't split): 2 names from 1 to 2",
+          "culprit: {remedy}",
+          "culprit: 1 run timed out",
+          "culprit: 4 names in 2 runs: 2 passed, 0 failed, 2 unresolved",
+        ]),
+      }
+  })
+}
+
+test "a run with more names gets longer" {
+  with_checker(() => {
+    Exec.register("check", Script { steps: [:sleep(2500ms), :stdout("fine\n")] })
+    expect run_command("-n 3 -P 1 -t 0.5 --timeout-per-name 1 check", input: numbers_to(4))
+      == CommandResult {
+        exit_code: 1,
+        stdout: "fine\n",
+        stderr: said([
+          "culprit: 4: timed out",
+          "culprit: timed out alone: 4",
+          "culprit: 1 run timed out",
+          "culprit: 4 names in 2 runs: 3 passed, 1 failed, 0 unresolved",
+        ]),
+      }
+  })
+}
+
+test "a limit that isn't reached changes nothing" {
+  with_checker(() => {
+    expect run_command("-t {each("0.25", "9".repeat(30))} check", input: "a\n")
+      == run_command("check", input: "a\n")
+  })
+}
+
+test "a wrong limit runs nothing" {
+  with_checker(() => {
+    wrong = each("0", "0.0", "-1", "1s", "1e3", "inf")
+    options = each("-t {wrong}", "-t 1 --timeout-per-name {wrong}", "--timeout-per-name 1")
+    result = run_command("{options} check", input: "a\n")
+    expect result.exit_code == 2 and result.stderr.contains("--timeout")
+    expect not Exec.calls.any(words => words[0] == "check")
+  })
+}
+
+test "trouble still makes the exit code 2, and the count comes just before the totals" {
+  with_checker(() => {
+    hang(["a"])
+    write_file("out/failed/in-the-way", "")
+    result = run_command("-t 1 -l out check", input: "a\n")
+    expect result.exit_code == 2 and result.stderr.contains("can't save the lists")
+    expect result.stderr.ends_with(said([
+      "culprit: 1 run timed out",
+      "culprit: 1 name in 1 run: 0 passed, 1 failed, 0 unresolved",
+    ]))
+  })
+}
+
+// The signal comes while the first run is being stopped, and a second before the other's limit.
+test "a signal leaves a run unresolved only if it comes before the limit" {
+  with_checker(() => {
+    Exec.register("check", Script { steps: [:sleep(1h)], ignores_signals: true })
+    Exec.register("check", Script { steps: [:sleep(2s)] }, ["b"])
+    process = start_command("-n 1 -P 2 -t 10 -l out check", piped_input: "a\nb\nc\n")
+    expect process.wait_for_exit(11s) is none
+    process.signal(:int)
+    expect process.wait_for_exit(5s) == 130
+    expect process.stderr() == said([
+      "culprit: a: timed out",
+      "culprit: timed out alone: a",
+      "culprit: unresolved (the run didn't finish): c",
+      "culprit: 1 run timed out",
+      "culprit: 3 names in 3 runs: 1 passed, 1 failed, 1 unresolved",
+    ])
+    expect saved_lists() == "b\n|a\n|c\n|"
+  })
+}
+
 // How `check` treats a name. It fails for a bad one, and for a `left` together with a `right`.
 type Nature = good | slow | bad | left | right
 

@@ -79,16 +79,21 @@ pub fn Narrower.next(edit self) -> Trial? {
 }
 
 // Records how a trial ended, and returns the combination that it completed, if any. A narrowing
-// whose trial had no outcome goes no further.
+// whose trial had no outcome goes no further. Nor does one whose trial timed out, since many names
+// may be slow just because they're many.
 pub fn Narrower.finish(edit self, index: Size, outcome: Outcome) -> List<Size>? {
   claim @budget_left == old @budget_left and @batches() == (old self).batches()
   claim @joint_batches() == (old self).joint_batches()
   claim if outcome is :unknown { identical(self, old self) }
+  claim if outcome is :timed_out {
+    result is none and identical(@narrowings, old @narrowings) and identical(@ready, old @ready)
+  }
+
   claim before Narrowing.record(narrowing, has_failed) {
     (old @narrowings).get(index) == narrowing and has_failed == (outcome is not :passed)
   }
 
-  if outcome is :unknown { return none }
+  if outcome is :unknown | :timed_out { return none }
   edit narrowing = @narrowings[index]
   found_before = narrowing.combinations.size
   narrowing.record(has_failed: outcome is :failed)

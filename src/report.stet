@@ -7,7 +7,7 @@ import ./narrowing { Narrowing }
 import ./packing { Batch, Room }
 import ./splitting { Splitter }
 import ./untried { Untried }
-import ./verdicts { Verdict, list_of }
+import ./verdicts { Verdict, list_of, timed_out_alone }
 
 // Quotes a name as bash would read it, on one line and with nothing that a terminal would act on.
 pub fn quoted(name: [u8]) -> Text {
@@ -53,6 +53,7 @@ pub fn some_of(names: [Name], positions: [Size]) -> Text {
 
 table Reason   | words: Str {
   not_split    | "failed as a batch that wasn't split"
+  timed_out    | "timed out as a batch that wasn't split"
   no_result    | "the run didn't finish"
   still_to_run | "still waiting to run"
   too_long     | "too long to be an argument"
@@ -65,7 +66,10 @@ fn loose_ends(names: [Name], room: Room, splitter: Splitter) -> List<LooseEnd> {
   var ends = splitter.waiting.map(batch => LooseEnd { batch, reason: :still_to_run })
   for run in splitter.runs {
     if run.outcome is :unknown { ends.push(LooseEnd { batch: run.batch, reason: :no_result }) }
-    if run.is_unsplit_failure() { ends.push(LooseEnd { batch: run.batch, reason: :not_split }) }
+    if run.is_unsplit_failure() {
+      reason: Reason = if run.outcome is :timed_out { :timed_out } else { :not_split }
+      ends.push(LooseEnd { batch: run.batch, reason })
+    }
   }
 
   for start, name in names {
@@ -96,7 +100,12 @@ fn with_waiting_joined(ends: [LooseEnd]) -> List<LooseEnd> {
 
 // Returns a line for each name that failed alone, and for each group that's unresolved, with why.
 pub fn findings(names: [Name], room: Room, splitter: Splitter, verdicts: [Verdict]) -> List<Text> {
-  var lines = list_of(verdicts, :failed).map(position => "failed alone: {quoted(names[position])}")
+  timeouts = Set.of(timed_out_alone(splitter.runs))
+  var lines = list_of(verdicts, :failed).map(position => {
+    ending = if timeouts.has(position) { "timed out" } else { "failed" }
+    "{ending} alone: {quoted(names[position])}"
+  })
+
   for end in loose_ends(names, room, splitter) {
     lines.push(
       "unresolved ({end.reason.words}): {described(names[end.batch.start..end.batch.end])}"
@@ -138,6 +147,8 @@ pub fn not_tried_together(names: [Name], untried: Untried) -> Text {
 pub fn lost_output(names: [Name], batch: Batch) -> Text {
   "passed, but its output was lost: {described(names[batch.start..batch.end])}"
 }
+
+pub fn timeouts(count: Size) -> Text { "{count.with_noun("run", "runs")} timed out" }
 
 pub fn totals(verdicts: [Verdict], run_count: Int) -> Text {
   counts =

@@ -19,6 +19,7 @@ pub type Session {
   pub readonly checker: Checker,
   errors: Errors,
   pub readonly run_count: Size = 0,
+  pub readonly timeout_count: Size = 0,
   pub readonly troubles: List<Text> = [],
   pub readonly unprinted: List<Batch> = [],
 }
@@ -32,6 +33,7 @@ pub fn Session.new(checker: Checker) -> Session {
 // Only exit code 0 is a success, and only a command that ran to its own end can have failed.
 spec fn is_fair(outcome: Outcome, status: exec.ExitStatus) -> Bool {
   (outcome is :passed) == (status is :exited(0))
+    and (outcome is :timed_out) == (status is :timed_out)
     and (outcome is not :failed or status is :exited(_) | :killed(_))
 }
 
@@ -79,7 +81,7 @@ pub fn Session.split(edit self, names: [Name], edit splitter: Splitter) {
     was_split = splitter.finish(batch, outcome)
     if outcome is :passed {
       pool.tend_during(() => @pass_on(batch, ended.output))
-    } else if outcome is :failed and not was_split {
+    } else if outcome is :failed | :timed_out and not was_split {
       subject = report.described(names[batch.start..batch.end])
       pool.tend_during(() => @show_failure(subject, ended.status, ended.output))
     }
@@ -158,14 +160,15 @@ pub fn Session.narrow(edit self, names: [Name], edit narrower: Narrower) {
 
 fn Session.may_start(self) -> Bool { @troubles.is_empty() and not tasks.is_canceled() }
 
-// Only the command's own ending says anything about the names that it was given.
+// Only the command's own ending, or its taking too long, says anything about its names.
 fn outcome_of(status: exec.ExitStatus) -> Outcome {
   claim is_fair(result, status)
 
   match status {
     :exited(0) => :passed
     :exited(_) | :killed(_) => :failed
-    :not_runnable | :failed(_) | :needs_terminal | :canceled | :timed_out | :too_large => :unknown
+    :timed_out => :timed_out
+    :not_runnable | :failed(_) | :needs_terminal | :canceled | :too_large => :unknown
   }
 }
 
@@ -177,7 +180,8 @@ fn in_words(status: exec.ExitStatus) -> Text {
     :failed(cause) => "{cause}"
     :needs_terminal => "it tried to use the terminal"
     :canceled => "it was interrupted"
-    :timed_out | :too_large => panic("no limit is set on a run's time or output")
+    :timed_out => "timed out"
+    :too_large => panic("no limit is set on a run's output")
   }
 }
 
@@ -194,6 +198,7 @@ fn Session.note_end(edit self, status: exec.ExitStatus) -> Outcome {
 
   outcome = if is_caught_in_our_stop(status) { Outcome.unknown } else { outcome_of(status) }
   if status is not :not_runnable | :failed(_) { @run_count += 1 }
+  if outcome is :timed_out { @timeout_count += 1 }
   if outcome is :unknown and not tasks.is_canceled() {
     program = report.quoted(system.raw_name_bytes(@checker.program))
     @troubles.push_unique("can't run {program}: {in_words(status)}")

@@ -1,15 +1,15 @@
-// Decides which batch runs next, and splits those that fail into halves while the budget lasts.
+// Decides which batch runs next, and halves those that fail or time out while the budget lasts.
 import ./names { Name }
 import ./packing { Batch, Room, fits, holders }
 
 // `unknown` is for a run that couldn't start or was interrupted, which says nothing of its names.
-pub type Outcome = passed | failed | unknown
+pub type Outcome = passed | failed | timed_out | unknown
 
 pub data Run { batch: Batch, outcome: Outcome, was_split: Bool }
 
-// Whether several names failed together, and nothing more was found out about them.
+// Whether several names failed or timed out together, and nothing more was found out about them.
 pub fn Run.is_unsplit_failure(self) -> Bool {
-  @outcome is :failed and not @was_split and @batch.size() > 1
+  @outcome is :failed | :timed_out and not @was_split and @batch.size() > 1
 }
 
 pub fn halves(batch: Batch) -> (Batch, Batch) {
@@ -45,7 +45,7 @@ pub type Splitter {
   claim @retries <= @budget
   claim every method { @packed == old @packed and @budget == old @budget }
   claim every run in @runs {
-    if run.was_split { run.outcome is :failed and @budget > 0 }
+    if run.was_split { run.outcome is :failed | :timed_out and @budget > 0 }
   }
 
   // No name is dropped or doubled.
@@ -85,14 +85,15 @@ pub fn Splitter.next(edit self) -> Batch? {
 // Records how a batch ended, and returns whether it was split. Both halves are paid for at once,
 // since one half alone couldn't show whether the names only fail together.
 pub fn Splitter.finish(edit self, batch: Batch, outcome: Outcome) -> Bool {
-  claim result == (outcome is :failed and batch.size() >= 2 and old @retries + 2 <= @budget)
+  claim result
+    == (outcome is :failed | :timed_out and batch.size() >= 2 and old @retries + 2 <= @budget)
   claim @runs == old @runs + [Run { batch, outcome, was_split: result }]
   claim if result {
     @waiting == old @waiting + [halves(batch).1, halves(batch).0]
   }
 
   at = @running.find(batch) else panic("only a batch that's running can end")
-  was_split = outcome is :failed and batch.size() >= 2 and @budget_left() >= 2
+  was_split = outcome is :failed | :timed_out and batch.size() >= 2 and @budget_left() >= 2
   _ = @running.remove(at)
   @runs.push(Run { batch, outcome, was_split })
   if was_split {

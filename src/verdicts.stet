@@ -42,9 +42,12 @@ pub fn joint_failures(runs: [Run]) -> List<Batch> {
   batches.sorted_by(batch => batch.start)
 }
 
+// Timing out alone counts as failing alone.
 spec fn failed_alone(runs: [Run], position: Int) -> Bool {
   any run in runs {
-    run.outcome is :failed and run.batch.start == position and run.batch.end == position + 1
+    run.outcome is :failed | :timed_out
+      and run.batch.start == position
+      and run.batch.end == position + 1
   }
 }
 
@@ -74,10 +77,26 @@ pub fn judge(count: Size, runs: [Run], suspects: [Size]) -> List<Verdict> {
 
   for position in suspects { verdicts[position] = :unresolved }
   for run in runs {
-    if run.outcome is :failed and run.batch.size() == 1 { verdicts[run.batch.start] = :failed }
+    if run.outcome is :failed | :timed_out and run.batch.size() == 1 {
+      verdicts[run.batch.start] = :failed
+    }
   }
 
   verdicts
+}
+
+// Returns the positions of the names that timed out alone, in order.
+pub fn timed_out_alone(runs: [Run]) -> List<Size> {
+  claim every position: Size {
+    result.has(position) == any run in runs {
+      run.outcome is :timed_out and run.batch.start == position and run.batch.end == position + 1
+    }
+  }
+
+  claim result.is_sorted()
+
+  alone = runs.filter(run => run.outcome is :timed_out and run.batch.size() == 1)
+  alone.map(run => run.batch.start).sorted()
 }
 
 // Returns the positions of the names in one of the three lists.
