@@ -180,7 +180,8 @@ fn search(all_names: [Name], edit session: Session, edit splitter: Splitter) -> 
   // Every batch whose halves both passed is narrowed, and no other but those with untried names.
   claim result.joint_batches() == verdicts.joint_failures(splitter.runs)
   claim any untried.find(_, _, _, _) returned found {
-    result.batches() == result.joint_batches() + found.map(one => one.batch)
+    result.batches()
+      == result.joint_batches() + untried.worth_running(found, splitter.runs).map(one => one.batch)
   }
 
   session.split(all_names, edit splitter)
@@ -195,7 +196,8 @@ fn search(all_names: [Name], edit session: Session, edit splitter: Splitter) -> 
 
   session.narrow(all_names, edit narrower)
   judged = verdicts.judge(all_names.size, splitter.runs, narrower.suspects())
-  narrower.add(untried.find(splitter.packed, judged, splitter.runs, narrower.narrowings))
+  all_untried = untried.find(splitter.packed, judged, splitter.runs, narrower.narrowings)
+  narrower.add(untried.worth_running(all_untried, splitter.runs))
   prove every room: Room {
     if every batch in splitter.packed { fits(batch, all_names, room) } {
       every batch in narrower.batches() { fits(batch, all_names, room) }
@@ -230,6 +232,7 @@ fn conclude(
     for line in report.joint_failure(all_names, narrowing) { say(line) }
   }
 
+  for batch in verdicts.slow_batches(splitter.runs) { say(report.slow_batch(all_names, batch)) }
   for one in untried.find(splitter.packed, judged, splitter.runs, narrowings) {
     say(report.not_tried_together(all_names, one))
   }

@@ -754,6 +754,113 @@ test "a signal leaves a run unresolved only if it comes before the limit" {
   })
 }
 
+// With a budget of 2, none is left for the run that's skipped, but more wouldn't help.
+test "a batch that timed out isn't narrowed or run again if both halves pass" {
+  with_checker(() => {
+    hang(["2", "3"])
+    expect run_command("-r -b {each(2, 9)} -P 1 -t 1 check", input: numbers_to(4))
+      == CommandResult {
+        exit_code: 1,
+        stdout: "fine\nfine\n",
+        stderr: said([
+          "culprit: timed out, but both halves passed: 4 names from 1 to 4",
+          "culprit: passed, but not tried together: 4 names from 1 to 4",
+          "culprit: 1 run timed out",
+          "culprit: 4 names in 3 runs: 4 passed, 0 failed, 0 unresolved",
+        ]),
+      }
+  })
+}
+
+// With a budget of 4, the run that times out is the last one allowed.
+test "a narrowing stops at a timeout, with no advice" {
+  with_checker(() => {
+    hang(["2", "3", "4"])
+    reject(["1", "2", "3", "4"])
+    expect run_command("-r -b {each(4, 9)} -P 1 -t 1 check", input: numbers_to(4))
+      == CommandResult {
+        exit_code: 1,
+        stdout: "fine\nfine\n",
+        stderr: said([
+          "culprit: 1 2 3 4: exit code 3",
+          "no good",
+          "culprit: failed, but both halves passed: 4 names from 1 to 4",
+          "culprit:   unresolved (not narrowed down): 1 2 3 4",
+          "culprit:   of those, these fail together: 1 2 3 4",
+          "culprit: 1 run timed out",
+          "culprit: 4 names in 5 runs: 0 passed, 0 failed, 4 unresolved",
+        ]),
+      }
+  })
+}
+
+test "other narrowings go on after one times out, and may still run out of budget" {
+  with_checker(() => {
+    reject_then_stall(["1", "2"])
+    reject(["3", "4"])
+    expect run_command("-r -n 2 -P {each(1, 4)} -t 1 -l out check", input: numbers_to(4)).stderr
+      .ends_with(said([
+        "culprit:   unresolved (not narrowed down): 1 2",
+        "culprit: failed, but both halves passed: 2 names from 3 to 4",
+        "culprit:   unresolved (fail together): 3 4",
+        "culprit: 1 run timed out",
+        "culprit: 4 names in 8 runs: 0 passed, 0 failed, 4 unresolved",
+      ]))
+    expect read_file("out/combinations") == "3\n4\n\n"
+
+    reject_then_stall(["1", "2"])
+    expect run_command("-r -b 5 -n 2 -t 1 check", input: numbers_to(4)).stderr
+      .contains("raise --budget to go further\nculprit: 1 run timed out\n")
+  })
+}
+
+test "passed names that time out together stay passed, with no advice" {
+  with_checker(() => {
+    hang(["2", "3", "4"])
+    reject(["1"])
+    reject(["1", "2", "3", "4"])  // The script that's registered for the most names is played.
+    expect run_command("-r -b {each(5, 9)} -P 1 -t 1 check", input: numbers_to(4))
+      == CommandResult {
+        exit_code: 1,
+        stdout: "fine\nfine\n",
+        stderr: said([
+          "culprit: 1: exit code 3",
+          "no good",
+          "culprit: failed alone: 1",
+          "culprit: passed, but not tried together: 3 names from 2 to 4",
+          "culprit: 1 run timed out",
+          "culprit: 4 names in 6 runs: 3 passed, 1 failed, 0 unresolved",
+        ]),
+      }
+  })
+}
+
+// The passed names begin and end as the batch that timed out does, but aren't all of it.
+test "a name that hangs doesn't hide a combination" {
+  with_checker(() => {
+    reject(["1", "4"])
+    hang(["2"])
+    hang(["1", "2", "4"])
+    expect run_command("-r -t 1 -l out check", input: numbers_to(4)).exit_code == 1
+    expect saved_lists() == "3\n|2\n|1\n4\n|1\n4\n\n"
+  })
+}
+
+test "passed names that timed out as a half aren't run together again" {
+  with_checker(() => {
+    hang(["3", "4"])
+    reject(["1", "2", "3", "4"])
+    reject(["1"])
+    reject(["2"])
+    expect run_command("-r -t 1 check", input: numbers_to(4)).stderr.ends_with(said([
+      "culprit: timed out, but both halves passed: 2 names from 3 to 4",
+      "culprit: passed, but not tried together: 2 names from 3 to 4",
+      "culprit: 1 run timed out",
+      "culprit: 4 names in 7 runs: 2 passed, 2 failed, 0 unresolved",
+    ]))
+  })
+}
+
 // How `check` treats a name. It fails for a bad one, and for a `left` together with a `right`.
 type Nature = good | slow | bad | left | right
 

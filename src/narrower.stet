@@ -4,10 +4,12 @@ import ./packing { Batch, is_drawn_from }
 import ./splitting { Outcome }
 import ./untried { Untried }
 
-// `ready` has the indexes of the narrowings that are waiting for their next run.
+// `ready` has the indexes of the narrowings that are waiting for their next run, and `timed_out`
+// of those that a timeout has stopped.
 pub type Narrower {
   pub readonly narrowings: List<Narrowing>,
   ready: Deque<Size>,
+  timed_out: Set<Size> = Set(),
   pub readonly budget_left: Size,
 }
 
@@ -50,9 +52,16 @@ pub fn Narrower.add(edit self, all_untried: [Untried]) {
   }
 }
 
-// Whether the budget is spent, with a trial still to start or a failure still to be narrowed.
+// Whether the budget is spent, with a trial still to start or a failure still to be narrowed. More
+// wouldn't help a narrowing that timed out.
 pub fn Narrower.is_out_of_budget(self) -> Bool {
-  has_unnarrowed = @narrowings.any(one => one.cause is not none and not one.is_done())
+  var has_unnarrowed = false
+  for index, one in @narrowings {
+    if one.cause is not none and not one.is_done() and not @timed_out.has(index) {
+      has_unnarrowed = true
+    }
+  }
+
   @budget_left == 0 and (has_unnarrowed or not @ready.is_empty())
 }
 
@@ -93,6 +102,7 @@ pub fn Narrower.finish(edit self, index: Size, outcome: Outcome) -> List<Size>? 
     (old @narrowings).get(index) == narrowing and has_failed == (outcome is not :passed)
   }
 
+  if outcome is :timed_out { @timed_out.add(index) }
   if outcome is :unknown | :timed_out { return none }
   edit narrowing = @narrowings[index]
   found_before = narrowing.combinations.size

@@ -140,6 +140,10 @@ pub fn joint_failure(names: [Name], narrowing: Narrowing) -> List<Text> {
   lines
 }
 
+pub fn slow_batch(names: [Name], batch: Batch) -> Text {
+  "timed out, but both halves passed: {described(names[batch.start..batch.end])}"
+}
+
 pub fn not_tried_together(names: [Name], untried: Untried) -> Text {
   "passed, but not tried together: {described_at(names, untried.positions)}"
 }

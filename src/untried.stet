@@ -80,6 +80,16 @@ pub fn find(
   found
 }
 
+// Leaves out the names that have timed out together already. Only a batch can have had exactly
+// those, since a narrowing that times out leaves its names unresolved.
+pub fn worth_running(all_untried: [Untried], runs: [Run]) -> List<Untried> {
+  slow = Set.of(runs.filter(run => run.outcome is :timed_out).map(run => run.batch))
+  all_untried.filter(one => {
+    span = Batch { start: one.positions[0], end: one.positions[one.positions.size - 1] + 1 }
+    not slow.has(span) or span.size() != one.positions.size
+  })
+}
+
 fn passed_in(batch: Batch, verdicts: [Verdict]) -> List<Size> {
   claim has_passed_names(result, batch, verdicts) and is_drawn_from(result, batch)
   claim result.is_sorted()

@@ -42,6 +42,19 @@ pub fn joint_failures(runs: [Run]) -> List<Batch> {
   batches.sorted_by(batch => batch.start)
 }
 
+// Returns the batches that timed out although both of their halves passed, in the input's order.
+pub fn slow_batches(runs: [Run]) -> List<Batch> {
+  passed = Set.of(runs.filter(run => run.outcome is :passed).map(run => run.batch))
+  var batches = List<Batch>()
+  for run in runs {
+    if run.outcome is not :timed_out or run.batch.size() < 2 { continue }
+    (first, second) = halves(run.batch)
+    if passed.has(first) and passed.has(second) { batches.push(run.batch) }
+  }
+
+  batches.sorted_by(batch => batch.start)
+}
+
 // Timing out alone counts as failing alone.
 spec fn failed_alone(runs: [Run], position: Int) -> Bool {
   any run in runs {

@@ -26,6 +26,18 @@ test "a failure is joint only if both halves passed" {
   }
 }
 
+test "a batch that timed out is never a joint failure, and is slow only if both halves passed" {
+  first = each(Outcome.all)
+  second = each(Outcome.all)
+  runs = [ran(2, 7, :timed_out), ran(4, 7, second), ran(2, 4, first)]
+  expect joint_failures(runs).is_empty()
+  if first is :passed and second is :passed {
+    expect slow_batches(runs) == [Batch { start: 2, end: 7 }]
+  } else {
+    expect slow_batches(runs).is_empty()
+  }
+}
+
 test "a list keeps the order of the input" {
   expect list_of([:passed, :failed, :passed], :passed) == [0, 2]
 }
