@@ -1,4 +1,5 @@
-// Saves the three lists, the combinations and the unprinted names, for another program to read.
+// Saves the three lists, the combinations, and the names that are unprinted or timed out, for
+// another program to read.
 import file_changes
 import io
 import ./names { Name, Separator }
@@ -13,6 +14,7 @@ pub data Lists {
   unresolved: List<u8>,
   combinations: List<u8>,
   unprinted: List<u8>,
+  timeouts: List<u8>,
 }
 
 // The names that have this verdict, in the order of the input.
@@ -27,6 +29,7 @@ pub fn Lists.new(
   verdicts: [Verdict],
   narrowings: [Narrowing],
   unprinted: [Batch],
+  timeouts: [Size],
   separator: Separator,
 ) -> Lists {
   claim result.passed == names.written(names_judged(all_names, verdicts, :passed), separator)
@@ -50,6 +53,7 @@ pub fn Lists.new(
     unprinted: unprinted.flat_map(
       batch => names.join(all_names[batch.start..batch.end], separator)
     ),
+    timeouts: joined(all_names, timeouts, separator),
   }
 }
 
@@ -72,5 +76,6 @@ pub fn Lists.save(self, folder: Path) {
   io.save("{folder}/unresolved", @unresolved)
   io.save("{folder}/combinations", @combinations)
   io.save("{folder}/unprinted", @unprinted)
+  io.save("{folder}/timeouts", @timeouts)
   io.save("{folder}/passed", @passed)
 }

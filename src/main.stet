@@ -50,7 +50,7 @@ data Options {
   timeout: Seconds?,  // stop a run that isn't over after this long, by default never
   timeout_per_name: Seconds?,  // add this much to --timeout for each name in the run
   allow_dashes: Bool,  // run names that start with a dash, which COMMAND may take for options
-  lists: cli.File?,  // save passed, failed, unresolved, combinations and unprinted there
+  lists: cli.File?,  // save passed, failed, unresolved, combinations, unprinted, timeouts
   program: cli.Setting,
   arguments: cli.Rest,
 }
@@ -222,7 +222,9 @@ fn conclude(
   unprinted = session.unprinted.sorted_by(batch => batch.start)
   var troubles = copy session.troubles
   if options.lists?.path() is some(path) {
-    Lists(all_names, judged, narrowings, unprinted, options.separator()).save(path) catch e {
+    timeouts = verdicts.timed_out_alone(splitter.runs)
+    Lists(all_names, judged, narrowings, unprinted, timeouts, options.separator())
+        .save(path) catch e {
       troubles.push("can't save the lists: {e}")
     }
   }

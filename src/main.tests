@@ -660,7 +660,7 @@ test "a name that hangs is isolated, and what it printed is shown as a failure's
       ]),
     }
 
-    expect saved_lists() == "1\n3\n|2\n4\n||"
+    expect saved_lists() == "1\n3\n|2\n4\n||" and read_file("out/timeouts") == "2\n"
   })
 }
 
@@ -858,6 +858,33 @@ test "passed names that timed out as a half aren't run together again" {
       "culprit: 1 run timed out",
       "culprit: 4 names in 7 runs: 2 passed, 2 failed, 0 unresolved",
     ]))
+  })
+}
+
+// The second name times out first, since the first ignores SIGTERM. The last two time out together.
+test "the names that timed out alone are saved in the input's form and order" {
+  with_checker(() => {
+    Exec.register("check", Script { steps: [:sleep(1h)], ignores_signals: true }, ["a\na"])
+    Exec.register("check", Script { steps: [:sleep(1h)] }, ["a\na", "b b"])
+    hang(["b b"])
+    hang(["c"])
+    Exec.register("check", Script { steps: [:sleep(1h)], ignores_signals: true }, ["c", "d"])
+    _ = run_command("-0r -b 2 -n 2 -P 4 -t 1 -l out check", input: "a\na\0b b\0c\0d\0")
+    expect saved_lists() == "|a\na\0b b\0|c\0d\0|" and read_file("out/timeouts") == "a\na\0b b\0"
+
+    expect run_command("-l out check", input: "e\n").exit_code == 0
+    expect read_file("out/timeouts") == ""
+  })
+}
+
+test "whatever fails, an earlier session's timeouts aren't left beside a new passed list" {
+  with_checker(() => {
+    hang(["b"])
+    _ = run_command("-n 1 -t 1 -l out check", input: "b\nc\n")
+    simulate(() => { _ = run_command("-l out check", input: "a\n") })
+    if read_file("out/passed") is some(passed) {
+      expect read_file("out/timeouts") == if passed == "c\n" { "b\n" } else { "" }
+    }
   })
 }
 
