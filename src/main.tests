@@ -891,14 +891,27 @@ test "whatever fails, an earlier session's timeouts aren't left beside a new pas
 // How `check` treats a name. It fails for a bad one, and for a `left` together with a `right`.
 type Nature = good | slow | bad | left | right
 
+// A run hangs if it has a `hung` name, or has two `heavy` ones and no reason to fail.
+type Pace = usual | heavy | hung
+
 fn saved(list: Str) -> List<Text> {
   (read_file("out/{list}") else panic("{list} wasn't saved")).lines().map(line => copy line)
 }
 
 type Natures = List<Nature> where it.size <= 16
+type Paces = List<Pace> where it.size <= 16
 type Small = Int where 1 <= it <= 8
 
-fn is_rejected(batch: [Text]) -> Bool {
+fn hangs(batch: [Text]) -> Bool {
+  batch.any(name => name.ends_with("hung"))
+    or (batch.count(name => name.ends_with("heavy")) >= 2 and not has_fault(batch))
+}
+
+fn is_rejected(batch: [Text]) -> Bool { has_fault(batch) and not hangs(batch) }
+
+fn is_accepted(batch: [Text]) -> Bool { not has_fault(batch) and not hangs(batch) }
+
+fn has_fault(batch: [Text]) -> Bool {
   batch.any(name => name.starts_with("bad"))
     or (batch.any(name => name.starts_with("left"))
       and batch.any(name => name.starts_with("right")))
@@ -916,6 +929,7 @@ fn check_by_nature() -> u8 {
     _ = tasks.sleep(if piece.starts_with("slow") { 1s } else { 1ms })
   }
 
+  if hangs(batch) { _ = tasks.sleep(1h) }
   if is_rejected(batch) { 1 } else { 0 }
 }
 
@@ -924,19 +938,19 @@ fn count_before_narrowing(runs: [List<Text>]) -> Size {
   var passed = Set<Text>()
   for at, run in runs {
     if run.any(name => passed.has(name)) { return at }
-    if not is_rejected(run) { passed.extend(run) }
+    if is_accepted(run) { passed.extend(run) }
   }
 
   runs.size
 }
 
-fn fails_only_together(run: [Text], successes: [List<Text>]) -> Bool {
+fn has_passing_halves(run: [Text], successes: [List<Text>]) -> Bool {
   middle = run.size / 2
-  is_rejected(run) and successes.has(copy run[..middle]) and successes.has(copy run[middle..])
+  successes.has(copy run[..middle]) and successes.has(copy run[middle..])
 }
 
 fn has_passed_together(wanted: [Text], runs: [List<Text>]) -> Bool {
-  runs.any(run => not is_rejected(run) and wanted.all(name => run.has(name)))
+  runs.any(run => is_accepted(run) and wanted.all(name => run.has(name)))
 }
 
 // Whether the run has only names of the batch, in the batch's order.
@@ -950,22 +964,31 @@ fn span_of(batch: [Text]) -> Text {
 // What's shown for a failure that was isolated: the names, and all that their own run wrote.
 fn failure_of(batch: [Text]) -> Text {
   output = output_for(batch)
-  "culprit: '{batch.join("' '")}': exit code 1\n{output}{output.upper_ascii()}"
+  ending = if hangs(batch) { "timed out" } else { "exit code 1" }
+  "culprit: '{batch.join("' '")}': {ending}\n{output}{output.upper_ascii()}"
+}
+
+fn suffix(paces: [Pace], index: Size) -> Text {
+  if paces.get(index) is some(pace) { " {pace}" } else { "" }
 }
 
 // The rules in NOTES.md, judged by the runs that the fake command saw.
-fn expect_rules(natures: [Nature], budget: u8?, jobs: Small, max_names: Small) {
+fn expect_rules(natures: [Nature], budget: u8?, jobs: Small, max_names: Small, paces: [Pace] = []) {
   scenarios.run(main, autostart: false, other_programs: _ => check_by_nature(), () => {
-    given = List.filled_by(natures.size, index => "{natures[index]} {index}")
+    given = List.filled_by(natures.size, index => "{natures[index]} {index}{suffix(paces, index)}")
+    limit = if paces.is_empty() { "" } else { "-t 20" }
     repeats = if budget is some(runs) { "-r -b {runs}" } else { "" }
-    result = run_command("{repeats} -P {jobs} -n {max_names} -l out check", input: given.join("\n"))
+    result = run_command(
+      "{repeats} {limit} -P {jobs} -n {max_names} -l out check",
+      input: given.join("\n"),
+    )
     runs = Exec.calls.filter(words => words[0] == "check").map(words => copy words[1..])
     (passed, failed, unresolved) = (saved("passed"), saved("failed"), saved("unresolved"))
 
     expect (passed + failed + unresolved).sorted() == given.sorted()
-    expect failed == given.filter(name => is_rejected([name]) and runs.has([name]))
-    expect passed.all(name => runs.any(run => run.has(name) and not is_rejected(run)))
-    expect result.exit_code == if runs.any(run => is_rejected(run)) { 1 } else { 0 }
+    expect failed == given.filter(name => not is_accepted([name]) and runs.has([name]))
+    expect passed.all(name => runs.any(run => run.has(name) and is_accepted(run)))
+    expect result.exit_code == if runs.all(run => is_accepted(run)) { 0 } else { 1 }
 
     expect runs.all(run => 1 <= run.size <= max_names)
     retries = runs.size - given.size.ceil_div(max_names)
@@ -974,7 +997,7 @@ fn expect_rules(natures: [Nature], budget: u8?, jobs: Small, max_names: Small) {
 
     // Each of the splitting's successes is printed whole and once, and nothing else is.
     split_runs = runs[..count_before_narrowing(runs)]
-    successes = split_runs.filter(run => not is_rejected(run))
+    successes = split_runs.filter(run => is_accepted(run))
     expect result.stdout.lines().map(line => "{line}\n").sorted()
       == successes.map(run => output_for(run)).sorted()
     expect successes.all(run => result.stderr.count(output_for(run).upper_ascii()) == 1)
@@ -987,17 +1010,18 @@ fn expect_rules(natures: [Nature], budget: u8?, jobs: Small, max_names: Small) {
       together = batch.filter(name => passed.has(name))
       if together.size < 2 or has_passed_together(together, runs) { continue }
       expect result.stderr.contains("passed, but not tried together: {span_of(together)}\n")
-      expect retries == (budget else 0) and result.stderr.contains("the budget ran out")
+      expect (runs.has(together) and hangs(together))
+        or (retries == (budget else 0) and result.stderr.contains("the budget ran out"))
       untried += 1
     }
 
     expect result.stderr.count("not tried together") == untried
 
     // Exactly the batches whose halves both passed are reported, and their cause is never cleared.
-    joint = split_runs.filter(run => fails_only_together(run, successes))
-    expect result.stderr.count("both halves passed") == joint.size
+    joint = split_runs.filter(run => is_rejected(run) and has_passing_halves(run, successes))
+    expect result.stderr.count("failed, but both halves passed") == joint.size
     for batch in joint {
-      expect result.stderr.contains("both halves passed: {span_of(batch)}\n")
+      expect result.stderr.contains("failed, but both halves passed: {span_of(batch)}\n")
       expect not is_rejected(batch.filter(name => passed.has(name)))
     }
 
@@ -1014,6 +1038,7 @@ fn expect_rules(natures: [Nature], budget: u8?, jobs: Small, max_names: Small) {
       expect not rechecks.any(recheck => is_part_of(recheck, batch))
       expect trial.all(name => has_passed_together([name], split_runs))
       expect not has_passed_together(trial, runs[..at])
+      expect not (hangs(trial) and runs[..at].has(trial))
       expect batch.all(name => trial.has(name) or not passed.has(name))
       expect is_rejected(trial) or trial.all(name => passed.has(name))
       rechecks.push(trial)
@@ -1025,10 +1050,37 @@ fn expect_rules(natures: [Nature], budget: u8?, jobs: Small, max_names: Small) {
       expect result.stderr.contains("each had passed before: {span_of(recheck)}\n")
     }
 
+    // Timeouts are counted, and one that isn't split is the last run of its names.
+    timeouts = runs.count(run => hangs(run))
+    count_line = "culprit: {timeouts.with_noun("run", "runs")} timed out"
+    expect (result.stderr.lines().reversed().get(1) == count_line) == (timeouts > 0)
+    expect saved("timeouts") == failed.filter(name => hangs([name]))
+    for at in split_runs.size..runs.size {
+      if hangs(runs[at]) {
+        expect not runs[at + 1..].join([]).any(name => runs[at].has(name))
+      }
+    }
+
+    slow = split_runs.filter(run => hangs(run) and has_passing_halves(run, successes))
+    expect result.stderr.count("timed out, but") == slow.size
+    for batch in slow {
+      expect result.stderr.contains("timed out, but both halves passed: {span_of(batch)}\n")
+    }
+
+    // Only the output of a timeout that wasn't split is shown, and its names haven't passed.
+    unsplit = split_runs.filter(run => hangs(run) and not split_runs.has(copy run[..run.size / 2]))
+    expect result.stderr.count(": timed out\n") == unsplit.size
+    for batch in unsplit.filter(run => run.size > 1) {
+      expect batch.all(name => unresolved.has(name))
+      expect result.stderr.contains("{span_of(batch)}: timed out\n{output_for(batch)}")
+      expect result.stderr.contains("(timed out as a batch that wasn't split): {span_of(batch)}\n")
+    }
+
     // The report has each bad name and each combination that was saved, with its own run's output.
-    expect result.stderr.count("failed alone") == failed.size
+    expect result.stderr.count(" alone: ") == failed.size
     for name in failed {
-      expect result.stderr.contains("failed alone: '{name}'\n")
+      ending = if hangs([name]) { "timed out" } else { "failed" }
+      expect result.stderr.contains("{ending} alone: '{name}'\n")
       expect result.stderr.contains(failure_of([name]))
     }
 
@@ -1040,11 +1092,17 @@ fn expect_rules(natures: [Nature], budget: u8?, jobs: Small, max_names: Small) {
       expect result.stderr.contains(failure_of(combination))
     }
 
-    // With budget to spare, every bad name is found, and only combinations are unresolved.
+    // With budget to spare, every bad name is found, and only combinations are unresolved, apart
+    // from the names of a narrowing that timed out.
     if retries + 2 <= (budget else 0) {
-      expect failed == given.filter(name => is_rejected([name]))
-      expect unresolved.sorted() == saved("combinations").filter(name => name != "").sorted()
-      expect unresolved.all(name => name.starts_with("left") or name.starts_with("right"))
+      late_timeouts = runs[split_runs.size..].filter(run => hangs(run))
+      stalled = (joint + hidden).filter(one => late_timeouts.any(run => is_part_of(run, one)))
+      combined = combinations.join([])
+      expect failed == given.filter(name => not is_accepted([name]))
+      expect unresolved == given.filter(name => (combined + stalled.join([])).has(name))
+      expect Set.of(combined).size == combined.size
+      expect combined.all(name => name.starts_with("left") or name.starts_with("right"))
+      expect not result.stderr.contains("budget")
     }
   })
 }
@@ -1083,4 +1141,35 @@ test "the rules hold wherever the budget ends, with combinations that are hidden
   second: List<Nature> = [:left, :left, :right, :good, :right, :good]
   last: List<Nature> = [:good, :bad, :good]
   expect_rules(first + second + last, u8(each(0..=36)), jobs: each(1, 3), max_names: 6)
+}
+
+test "the rules hold whichever names hang, alone or together" (
+  natures: Natures,
+  paces: Paces,
+  budget: u8?,
+  jobs: Small,
+  max_names: Small,
+) {
+  expect_rules(natures, budget, jobs, max_names, paces)
+}
+
+// In the first batch a narrowing times out, in the second a hung name hides a pair, in the third
+// the passed names time out together, and the last is slow only as a whole.
+test "the rules hold wherever the budget ends, with timeouts at every stage" {
+  first: List<(Nature, Pace)> = [
+    (:left, :usual),
+    (:good, :heavy),
+    (:good, :heavy),
+    (:right, :usual),
+  ]
+  second: List<(Nature, Pace)> = [
+    (:left, :usual),
+    (:good, :hung),
+    (:slow, :usual),
+    (:right, :usual),
+  ]
+  third: List<(Nature, Pace)> = [(:bad, :usual), (:good, :heavy), (:good, :usual), (:good, :heavy)]
+  last: List<(Nature, Pace)> = [(:good, :heavy), (:good, :heavy)]
+  all = first + second + third + last
+  expect_rules(all.map(one => one.0), u8(each(0..=22)), each(1, 3), 4, all.map(one => one.1))
 }
