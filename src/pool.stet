@@ -157,8 +157,8 @@ fn Pool.end<K: Key + Copy>(edit self, key: K, status: exec.ExitStatus) {
   from key
 
   output = @outputs.swap_remove(key) else panic("each run has an output")
-  has_timed_out = @timers.swap_remove(key) is some(timer) and timer.finish()
-  @ended.push_back(Ended { key, status: if has_timed_out { :timed_out } else { status }, output })
+  ending = if @timers.swap_remove(key) is some(timer) { timer.finish(status) } else { status }
+  @ended.push_back(Ended { key, status: ending, output })
 }
 
 fn Pool.output_of<K: Key>(self, key: K) -> edit Output {

@@ -64,9 +64,13 @@ pub fn Timer.is_time_to_stop(edit self, now: MonotonicTime) -> Bool {
   false
 }
 
-// Call this as soon as the run has ended. Returns whether it timed out.
-pub fn Timer.finish(self) -> Bool {
-  // If the run ended during our own grace, std/children has left the rest of its group alive.
-  if @stage is :leftovers_warned(group) { _ = unix.ProcessControl.signal_group(group, :kill) }
-  @stage is :leftovers_warned(_) | :stopping
+// Call this as soon as the run has ended. Returns the status to go by.
+pub fn Timer.finish(self, status: exec.ExitStatus) -> exec.ExitStatus {
+  // If the run ended during our own grace, std/children has left the rest of its group alive. After
+  // a cancel it hasn't, and the group may have been gone long enough for its number to be reused.
+  if @stage is :leftovers_warned(group) and status is not :canceled {
+    _ = unix.ProcessControl.signal_group(group, :kill)
+  }
+
+  if @stage is :leftovers_warned(_) | :stopping { :timed_out } else { status }
 }
