@@ -36,6 +36,7 @@ pub fn Lists.new(
   claim result.failed == names.written(names_judged(all_names, verdicts, :failed), separator)
   claim result.unresolved
     == names.written(names_judged(all_names, verdicts, :unresolved), separator)
+  claim result.timeouts == names.written(packing.names_at(timeouts, all_names), separator)
 
   var combinations = List<u8>()
   for narrowing in narrowings {

@@ -25,7 +25,7 @@ pub type Session {
 }
 
 pub fn Session.new(checker: Checker) -> Session {
-  claim result.checker == checker
+  claim identical(result.checker, checker)
 
   Session { checker, errors: Errors.open() }
 }
@@ -42,7 +42,7 @@ pub fn Session.split(edit self, names: [Name], edit splitter: Splitter) {
   claim exec.start.calls.size == splitter.started() - (old splitter).started()
   claim splitter.packed == old splitter.packed and splitter.budget == old splitter.budget
   claim before Pool<Batch>.start(pool, _, given) {
-    pool.checker == old @checker and every room: Room {
+    identical(pool.checker, old @checker) and every room: Room {
       if every packed in old splitter.packed { fits(packed, names, room) } { room.holds(given) }
     }
   }
@@ -95,7 +95,7 @@ pub fn Session.narrow(edit self, names: [Name], edit narrower: Narrower) {
   claim narrower.batches() == (old narrower).batches()
   claim narrower.joint_batches() == (old narrower).joint_batches()
   claim before Pool<Size>.start(pool, _, given) {
-    pool.checker == old @checker and every room: Room {
+    identical(pool.checker, old @checker) and every room: Room {
       if every batch in (old narrower).batches() { fits(batch, names, room) } { room.holds(given) }
     }
   }

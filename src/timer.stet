@@ -26,8 +26,13 @@ pub type Timer {
   late_looks: Size = 0,
 }
 
+pub spec fn Timer.has_run_out(self) -> Bool { @stage is :leftovers_warned(_) | :stopping }
+
 // For a command that has just started.
 pub fn Timer.start(child: exec.ChildId, limit: Duration) -> Timer {
+  claim not result.has_run_out()
+  claim last Clock.monotonic() returned started and result.due == started + limit
+
   stdout = Exec.stream(child, :output) else panic("a run's output is a pipe")
   Timer { child, stdout, due: Clock.monotonic() + limit }
 }
@@ -44,6 +49,14 @@ pub fn Timer.time_left(self, now: MonotonicTime) -> Duration {
 // Call this after each look at the runs, with the time at which the look began. It's true once, if
 // the run has to be stopped by `Children.stop`.
 pub fn Timer.is_time_to_stop(edit self, now: MonotonicTime) -> Bool {
+  // Nothing happens to a run before its limit.
+  claim if now < old @due {
+    not result and identical(self, old self) and Exec.signal never called
+  }
+
+  // A run that's stopped or signaled has timed out, and that's never taken back.
+  claim if result or Exec.signal called or (old self).has_run_out() { @has_run_out() }
+
   if now < @due or @stage is :over | :stopping { return false }
   if @stage is :leftovers_warned(_) or not Exec.has_ended(@child) {
     @stage = :stopping
@@ -66,6 +79,8 @@ pub fn Timer.is_time_to_stop(edit self, now: MonotonicTime) -> Bool {
 
 // Call this as soon as the run has ended. Returns the status to go by.
 pub fn Timer.finish(self, status: exec.ExitStatus) -> exec.ExitStatus {
+  claim if @has_run_out() { result is :timed_out } else { result == status }
+
   // If the run ended during our own grace, std/children has left the rest of its group alive. After
   // a cancel it hasn't, and the group may have been gone long enough for its number to be reused.
   if @stage is :leftovers_warned(group) and status is not :canceled {

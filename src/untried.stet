@@ -83,6 +83,8 @@ pub fn find(
 // Leaves out the names that have timed out together already. Only a batch can have had exactly
 // those, since a narrowing that times out leaves its names unresolved.
 pub fn worth_running(all_untried: [Untried], runs: [Run]) -> List<Untried> {
+  claim every one in result { all_untried.has(one) }
+
   slow = Set.of(runs.filter(run => run.outcome is :timed_out).map(run => run.batch))
   all_untried.filter(one => {
     span = Batch { start: one.positions[0], end: one.positions[one.positions.size - 1] + 1 }

@@ -42,11 +42,30 @@ pub fn joint_failures(runs: [Run]) -> List<Batch> {
   batches.sorted_by(batch => batch.start)
 }
 
+spec fn is_slow_only_together(run: Run, runs: [Run]) -> Bool {
+  middle = (run.batch.start + run.batch.end) / 2
+  run.outcome is :timed_out
+    and has_passed(runs, run.batch.start, middle)
+    and has_passed(runs, middle, run.batch.end)
+}
+
 // Returns the batches that timed out although both of their halves passed, in the input's order.
 pub fn slow_batches(runs: [Run]) -> List<Batch> {
+  claim every run in runs {
+    if is_slow_only_together(run, runs) { result.has(run.batch) }
+  }
+
+  claim every batch in result {
+    any run in runs { run.batch == batch and is_slow_only_together(run, runs) }
+  }
+
   passed = Set.of(runs.filter(run => run.outcome is :passed).map(run => run.batch))
   var batches = List<Batch>()
-  for run in runs {
+  for at, run in runs {
+    invariant every earlier in runs[..at] {
+      if is_slow_only_together(earlier, runs) { batches.has(earlier.batch) }
+    }
+
     if run.outcome is not :timed_out or run.batch.size() < 2 { continue }
     (first, second) = halves(run.batch)
     if passed.has(first) and passed.has(second) { batches.push(run.batch) }
