@@ -85,6 +85,16 @@ pub fn find(
 pub fn worth_running(all_untried: [Untried], runs: [Run]) -> List<Untried> {
   claim every one in result { all_untried.has(one) }
 
+  // No run is skipped unless a batch timed out with as many names, and the same first and last.
+  claim every one in all_untried {
+    result.has(one) or any run in runs {
+      run.outcome is :timed_out
+        and run.batch.size() == one.positions.size
+        and one.positions.first() == run.batch.start
+        and one.positions.last() == run.batch.end - 1
+    }
+  }
+
   slow = Set.of(runs.filter(run => run.outcome is :timed_out).map(run => run.batch))
   all_untried.filter(one => {
     span = Batch { start: one.positions[0], end: one.positions[one.positions.size - 1] + 1 }
