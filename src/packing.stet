@@ -11,8 +11,9 @@ pub fn Batch.has(self, position: Int) -> Bool { @start <= position < @end }
 
 pub type NameCount = Int where it >= 1
 
-// What one batch may hold. `bytes` is compared with the sum of its names' costs.
-pub data Room { bytes: Int, names: NameCount? = none }
+// What one batch may hold. `bytes` is compared with the sum of its names' costs, and of a
+// `word_cost` for each, which pays for a word that goes before it.
+pub data Room { bytes: Int, names: NameCount? = none, word_cost: Size = 0 }
 
 // The kernel allows one argument 32 pages, including its NUL.
 const max_name_bytes = 32 * 4096 - 1
@@ -48,18 +49,20 @@ pub fn bytes_for_names(stack_bytes: Int, words_and_variables: [List<u8>]) -> Int
   system_limit(stack_bytes) - headroom - words_and_variables.sum(word => cost(word))
 }
 
+fn Room.cost_of(self, name: [u8]) -> Int { @word_cost + cost(name) }
+
 // Whether a batch could hold this name, if it held no other.
 pub fn Room.can_hold(self, name: [u8]) -> Bool {
-  claim result == (name.size < 131_072 and name.size + 9 <= @bytes)
+  claim result == (name.size < 131_072 and @word_cost + name.size + 9 <= @bytes)
 
-  name.size <= max_name_bytes and cost(name) <= @bytes
+  name.size <= max_name_bytes and @cost_of(name) <= @bytes
 }
 
 pub spec fn total_cost(names: [Name]) -> Int { names.sum(name => name.size + 9) }
 
 // Whether one run may be given these names.
 pub spec fn Room.holds(self, names: [Name]) -> Bool {
-  total_cost(names) <= @bytes
+  total_cost(names) + names.size * @word_cost <= @bytes
     and (if @names is some(most) { names.size <= most } else { true })
     and every name in names { name.size < 131_072 }
 }
@@ -113,13 +116,15 @@ fn fullest_batch(names: [Name], start: Size, room: Room) -> Batch {
   claim result.start == start and fits(result, names, room)
   claim every position in result.start..result.end { room.can_hold(names[position]) }
 
-  var end: Size = start + 1, bytes_left = room.bytes - cost(names[start])
+  var end: Size = start + 1, bytes_left = room.bytes - room.cost_of(names[start])
   while end < names.size {
-    invariant 0 <= bytes_left == room.bytes - total_cost(names[start..end])
+    invariant 0
+      <= bytes_left
+      == room.bytes - total_cost(names[start..end]) - (end - start) * room.word_cost
 
     is_full = room.names is some(most) and end - start == most
-    if is_full or not room.can_hold(names[end]) or cost(names[end]) > bytes_left { break }
-    bytes_left -= cost(names[end])
+    if is_full or not room.can_hold(names[end]) or room.cost_of(names[end]) > bytes_left { break }
+    bytes_left -= room.cost_of(names[end])
     end += 1
   }
 

@@ -20,11 +20,25 @@ test "a name that's too long for any run is left out" {
   expect packed([1], Room { bytes: -5 }).is_empty()
 }
 
-test "a batch ends only where the next name wouldn't fit" (sizes: List<u8>, bytes: u16) {
-  room = Room { bytes: Int(bytes) % 1000 }
+test "a word before each name takes bytes, but isn't counted as a name" {
+  expect packed([1, 1, 1], Room { bytes: 63, word_cost: 11 }) == [(0, 3)]
+  expect packed([1, 1, 1], Room { bytes: 62, word_cost: 11 }) == [(0, 2), (2, 3)]
+  expect packed([1, 1, 1], Room { bytes: 1000, names: 2, word_cost: 11 }) == [(0, 2), (2, 3)]
+}
+
+test "a name that doesn't fit beside its word is left out" {
+  expect packed([10, 11, 1], Room { bytes: 30, word_cost: 11 }) == [(0, 1), (2, 3)]
+}
+
+test "a batch ends only where the next name wouldn't fit" (
+  sizes: List<u8>,
+  bytes: u16,
+  word_cost: u8,
+) {
+  room = Room { bytes: Int(bytes) % 1000, word_cost: each(0, Size(word_cost)) }
   for (start, end) in packed(sizes.map(size => Size(size)), room) {
     if end < sizes.size {
-      expect sizes[start..end + 1].sum(size => Int(size) + 9) > room.bytes
+      expect sizes[start..end + 1].sum(size => room.word_cost + Int(size) + 9) > room.bytes
     }
   }
 }
