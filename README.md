@@ -32,6 +32,7 @@ Here's a checker that rejects 13, and rejects 600 together with 900:
 | `-n`, `--max-names N` | The most names in a run, by default all that fit. |
 | `-t`, `--timeout SECONDS` | Stop a run that isn't over this long after its own start. It's a decimal number above 0, such as `30` or `0.25`. By default there's no limit. |
 | `--timeout-per-name SECONDS` | Add this much to `--timeout` for each name in the run. |
+| `--before-each WORD` | Put WORD before each name, as an argument of its own. It's passed exactly as given, can't be empty, and isn't counted or listed as a name. Join one that starts with a dash by `=`. |
 | `--allow-dashes` | Run names that start with `-`, unchanged. Otherwise one such name stops everything, since COMMAND could take it for an option and check nothing. Putting `./` before it is safer. |
 | `-l`, `--lists FOLDER` | Save the files `passed`, `failed`, `unresolved`, `combinations`, `unprinted` and `timeouts` there. They have the input's separator, so they can be piped back in. In `combinations`, an empty name ends each one. |
 
@@ -42,6 +43,12 @@ Here's a checker that rejects 13, and rejects 600 together with 900:
 - **The exit code** is 0 if every name passed and no run failed or timed out, and otherwise 1. It's 2 for a wrong option, unreadable input, a refused name, a command that can't be run, or lost output or lists. After Ctrl-C, SIGTERM or SIGHUP, it stops the runs, reports, saves the lists and ends by that signal.
 
 A bad name or a combination could hide another combination, so what's left of a batch that failed is run together at the end, and narrowed if it fails. If the budget, a signal or other trouble prevents that, those names stay passed, and the report says `passed, but not tried together`. Names from different batches are never tried together, so a combination that spans batches is missed. [NOTES.md](NOTES.md) has the finer rules.
+
+### A word before each name
+
+Some checkers want an option before every file. This runs `awk -f ./a.awk -f ./b.awk …`:
+
+    find . -name '*.awk' | culprit -r --before-each=-f awk
 
 ### Names that hang
 

@@ -40,6 +40,8 @@ const default_budget = 1000
 // After a signal, this is ample to stop the runs, write their output and save the lists.
 const time_to_stop = 30s
 
+type Word = Text where not it.is_empty(), "can't be empty"
+
 // Runs COMMAND on the names from standard input, many at a time, and finds those that make it fail.
 data Options {
   null: Bool,  // names end with NUL, as from find -print0, and not with a newline
@@ -49,6 +51,7 @@ data Options {
   max_names: NameCount?,  // the most names in a run, by default all that fit
   timeout: Seconds?,  // stop a run that isn't over after this long, by default never
   timeout_per_name: Seconds?,  // add this much to --timeout for each name in the run
+  before_each: Word?,  // put this argument before each name, as in --before-each=-f
   allow_dashes: Bool,  // run names that start with a dash, which COMMAND may take for options
   lists: cli.File?,  // save passed, failed, unresolved, combinations, unprinted, timeouts
   program: cli.Setting,
@@ -65,6 +68,7 @@ Options is cli.Cli {
   max_names as "-n --max-names N",
   timeout as "-t --timeout SECONDS",
   timeout_per_name as "--timeout-per-name SECONDS",
+  before_each as "--before-each WORD",
   allow_dashes as "--allow-dashes",
   lists as "-l --lists FOLDER",
   program as "COMMAND",
@@ -85,7 +89,13 @@ fn Options.retry_budget(self) -> Size {
 fn Options.checker(self) -> Checker {
   jobs = min(@jobs else unix.Process.cpu_count(), pool.most_jobs(soft_limit(:files)))
   limit = @timeout.map(per_run => TimeLimit { per_run, per_name: @timeout_per_name })
-  Checker { program: @program.text(), arguments: @arguments.texts(), jobs, limit }
+  Checker {
+    program: @program.text(),
+    arguments: @arguments.texts(),
+    before_each: @before_each,
+    jobs,
+    limit,
+  }
 }
 
 table Ending  | exit_code: u8 {
@@ -167,10 +177,11 @@ fn search(all_names: [Name], edit session: Session, edit splitter: Splitter) -> 
   // An ordinary write to standard error would keep a signal from being noticed.
   claim never uses Stderr except [Errors.write]
 
-  // Every run fits any room that the packed batches do.
+  // Every run fits any room that the packed batches do, if it allows for the word before a name.
   claim before exec.start(command, _) {
     command.words().is_empty() or every room: Room {
-      if every batch in old splitter.packed { fits(batch, all_names, room) } {
+      if room.word_cost == (old session.checker).word_cost()
+          and every batch in old splitter.packed { fits(batch, all_names, room) } {
         total_cost(raw(command.words()))
           <= total_cost((old session.checker).own_words()) + room.bytes
       }
@@ -275,7 +286,12 @@ fn run(options: Options) -> Ending {
   all_names = read_names(options.separator())
   if not options.allow_dashes { refuse_dashes(all_names) }
   checker = options.checker()
-  room = Room { bytes: bytes_for_names(checker), names: options.max_names }
+  room = Room {
+    bytes: bytes_for_names(checker),
+    names: options.max_names,
+    word_cost: checker.word_cost(),
+  }
+
   var splitter = Splitter.new(packing.pack(all_names, room), options.retry_budget())
   var session = Session.new(checker)
   (ending, signal) = sockets.until_signal([:int, :term, :hup], time_to_stop, () => {

@@ -888,6 +888,53 @@ test "whatever fails, an earlier session's timeouts aren't left beside a new pas
   })
 }
 
+test "--before-each puts its word before each name, after the command's own arguments" {
+  with_checker(() => {
+    expect run_command("--before-each=-f check -q", input: "a\nb c\n") == CommandResult {
+      stdout: "fine\n",
+      stderr: "culprit: 2 names in 1 run: 2 passed, 0 failed, 0 unresolved\n",
+    }
+
+    expect Exec.calls.last() == ["check", "-q", "-f", "a", "-f", "b c"]
+  })
+}
+
+test "the word doesn't count toward --max-names" {
+  with_checker(() => {
+    expect run_command("-n 3 -P 1 --before-each=--input check", input: numbers_to(4)).stderr
+      == "culprit: 4 names in 2 runs: 4 passed, 0 failed, 0 unresolved\n"
+    expect Exec.calls.last_items(2).map(words => words.join(" "))
+      == ["check --input 1 --input 2 --input 3", "check --input 4"]
+  })
+}
+
+test "the word doesn't count toward --timeout-per-name" {
+  with_checker(() => {
+    Exec.register("check", Script { steps: [:sleep(3500ms), :stdout("ok\n")] })
+    result = run_command("-t 0.25 --timeout-per-name 2 --before-each=-f check", input: "1\n")
+    expect result.exit_code == 1 and result.stdout == ""
+    expect result.stderr.contains("timed out alone: 1\n")
+  })
+}
+
+test "a name that equals the word is an ordinary name" {
+  with_checker(() => {
+    expect run_command("-l out --before-each a check", input: "a\nb\n").exit_code == 0
+    expect Exec.calls.last() == ["check", "a", "a", "a", "b"] and saved_lists() == "a\nb\n|||"
+
+    refused = run_command("--before-each=-f check", input: "-f\n")
+    expect refused.exit_code == 2 and refused.stderr.contains("--allow-dashes")
+  })
+}
+
+test "a word that's empty, or has a dash and isn't joined to the option, runs nothing" {
+  with_checker(() => {
+    result = run_command("--before-each{each("=", " -f")} check", input: "a\n")
+    expect result.exit_code == 2 and result.stderr.contains("--before-each")
+    expect not Exec.calls.any(words => words[0] == "check")
+  })
+}
+
 // How `check` treats a name. It fails for a bad one, and for a `left` together with a `right`.
 type Nature = good | slow | bad | left | right
 

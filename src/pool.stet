@@ -4,6 +4,7 @@ import exec
 import system
 import tasks
 import ./names { Name }
+import ./packing { total_cost }
 import ./spool { Spool }
 import ./time_limit { TimeLimit }
 import ./timer { Timer, grace }
@@ -14,7 +15,13 @@ const stop_in_time = exec.StopOptions { grace, after_kill: 500ms }
 pub type JobCount = Int where it >= 1
 
 // The command that gets the names after its own arguments, and how many copies may run at once.
-pub data Checker { program: Text, arguments: List<Text>, jobs: JobCount, limit: TimeLimit? = none }
+pub data Checker {
+  program: Text,
+  arguments: List<Text>,
+  before_each: Text? = none,
+  jobs: JobCount,
+  limit: TimeLimit? = none,
+}
 
 // Returns how many runs this program can hold open, given its limit on open files. Each takes two
 // pipes, a handle on its process and up to two temporary files.
@@ -27,6 +34,30 @@ pub fn most_jobs(open_files: Int) -> JobCount {
 pub spec fn raw(words: [Text]) -> [List<u8>] { words.map(word => system.raw_name_bytes(word)) }
 
 pub spec fn Checker.own_words(self) -> [List<u8>] { raw([@program] + @arguments) }
+
+// What a run is given after the command's own words.
+spec fn Checker.words_for(self, names: [Name]) -> [List<u8>] {
+  word = @before_each else return names
+  names.flat_map(name => [system.raw_name_bytes(word), name])
+}
+
+// What the word before a name takes of the system's limit.
+pub fn Checker.word_cost(self) -> Size {
+  word = @before_each else return 0
+  Size(packing.cost(system.raw_name_bytes(word)))
+}
+
+fn Checker.arguments_for(self, names: [Name]) -> List<Text> {
+  claim raw(result) == raw(@arguments) + @words_for(names)
+
+  var arguments = copy @arguments
+  for name in names {
+    if @before_each is some(word) { arguments.push(word) }
+    arguments.push(system.decode_file_name(name))
+  }
+
+  arguments
+}
 
 pub data Output { stdout: Spool, stderr: Spool }
 
@@ -59,16 +90,17 @@ pub fn Pool.has_room<K: Key>(self) -> Bool { @outputs.size + @ended.size < @chec
 pub fn Pool.start<K: Key + Copy>(edit self, key: K, names: [Name]) {
   from key
 
-  // The names reach the command byte for byte, after its own arguments. A command has no words if
-  // std refuses it, and then nothing is run.
+  // The names reach the command byte for byte, after its own arguments, and each after any word
+  // that goes before it. A command has no words if std refuses it, and then nothing is run.
   claim before exec.start(command, _) {
-    command.words().is_empty() or raw(command.words()) == (old @checker).own_words() + names
+    command.words().is_empty()
+      or raw(command.words()) == (old @checker).own_words() + (old @checker).words_for(names)
   }
 
   // A run can't write to this program's streams by having them as its own.
   claim before exec.start(_, setup) { setup.output is :pipe and setup.error is :pipe }
 
-  arguments = @checker.arguments + names.map(name => system.decode_file_name(name))
+  arguments = @checker.arguments_for(names)
   options = exec.Start {
     input: :discard,
     output: :pipe,

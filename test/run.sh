@@ -42,6 +42,25 @@ expect_text err 'failed, but each had passed before: 3 names from 2 to 4'
 printf 'ok 2\nok 3 4\n' | cmp - out
 echo 3 | cmp - lists/passed
 
+# With a word before each name, awk loads every file, so the broken one is found.
+for name in a c d; do echo "BEGIN { print \"$name\" }" > $name.awk; done
+echo 'function broken( {' > b.awk
+printf '%s.awk\n' a b c d | expect_exit 1 "$PROGRAM" -r -P 1 -l found --before-each=-f awk
+printf 'a\nc\nd\n' | cmp - out
+expect_text err 'failed alone: b.awk'
+expect_text err '4 names in 6 runs: 3 passed, 1 failed, 0 unresolved'
+printf 'found/%s\n' failed passed unresolved | expect_exit 0 "$PROGRAM" cat
+printf '%s.awk\n' b a c d | cmp - out
+
+# The word is passed exactly as it was given, but can't be empty.
+for word in 'x y' ' "*\ ' -- a=b "$(printf '\377\n\376')"; do
+  printf 'x y\0p\nq\0' | expect_exit 0 "$PROGRAM" -0 --before-each="$word" printf '[%s]'
+  printf '[%s][x y][%s][p\nq]' "$word" "$word" | cmp - out
+done
+expect_exit 2 "$PROGRAM" --before-each '' echo ran < numbers
+expect_text err --before-each
+[ ! -s out ]
+
 # A command that can't be started is no name's fault.
 echo 'exit 1' > script
 expect_exit 2 "$PROGRAM" -r ./script < numbers
@@ -99,3 +118,4 @@ fi
 
 expect_exit 0 "$PROGRAM" --help
 expect_text out usage
+expect_text out '--before-each WORD'
