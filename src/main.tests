@@ -967,9 +967,18 @@ fn has_fault(batch: [Text]) -> Bool {
 // What `check` writes for these names, which tells the run from any other.
 fn output_for(batch: [Text]) -> Text { "<{batch.map(name => "{name};").join("")}>\n" }
 
+// The names among a run's arguments, which have to be the word and a name by turns.
+fn names_among(arguments: [Text], word: Text?) -> List<Text> {
+  if word is none { return copy arguments }
+  arguments.chunks(2).map(pair => {
+    if pair.size != 2 or pair[0] != word { panic("the word and the names don't come by turns") }
+    pair[1]
+  })
+}
+
 // Plays `check`. It writes a name at a time, so that runs which overlap could be mixed up.
-fn check_by_nature() -> u8 {
-  batch = Env.args().map(name => copy name.text())
+fn check_by_nature(word: Text?) -> u8 {
+  batch = names_among(Env.args().map(argument => copy argument.text()), word)
   for piece in ["<"] + batch.map(name => "{name};") + [">\n"] {
     io.write_stdout(piece) catch _ { return 2 }
     _ = unix.Stderr.write(piece.upper_ascii())
@@ -1020,16 +1029,25 @@ fn suffix(paces: [Pace], index: Size) -> Text {
 }
 
 // The rules in NOTES.md, judged by the runs that the fake command saw.
-fn expect_rules(natures: [Nature], budget: u8?, jobs: Small, max_names: Small, paces: [Pace] = []) {
-  scenarios.run(main, autostart: false, other_programs: _ => check_by_nature(), () => {
+fn expect_rules(
+  natures: [Nature],
+  budget: u8?,
+  jobs: Small,
+  max_names: Small,
+  paces: [Pace] = [],
+  word: Text? = none,
+) {
+  scenarios.run(main, autostart: false, other_programs: _ => check_by_nature(word), () => {
     given = List.filled_by(natures.size, index => "{natures[index]} {index}{suffix(paces, index)}")
     limit = if paces.is_empty() { "" } else { "-t 20" }
+    before_each = if word is some(text) { "--before-each={text}" } else { "" }
     repeats = if budget is some(runs) { "-r -b {runs}" } else { "" }
     result = run_command(
-      "{repeats} {limit} -P {jobs} -n {max_names} -l out check",
+      "{repeats} {limit} {before_each} -P {jobs} -n {max_names} -l out check",
       input: given.join("\n"),
     )
-    runs = Exec.calls.filter(words => words[0] == "check").map(words => copy words[1..])
+    runs =
+      Exec.calls.filter(words => words[0] == "check").map(words => names_among(words[1..], word))
     (passed, failed, unresolved) = (saved("passed"), saved("failed"), saved("unresolved"))
 
     expect (passed + failed + unresolved).sorted() == given.sorted()
@@ -1198,6 +1216,21 @@ test "the rules hold whichever names hang, alone or together" (
   max_names: Small,
 ) {
   expect_rules(natures, budget, jobs, max_names, paces)
+}
+
+test "the rules hold with a word before each name" (
+  natures: Natures,
+  paces: Paces,
+  budget: u8?,
+  jobs: Small,
+  max_names: Small,
+) {
+  expect_rules(natures, budget, jobs, max_names, paces, word: "-f")
+}
+
+test "the word is in the runs that split, narrow and try the passed names together" {
+  natures: List<Nature> = [:bad, :left, :good, :right, :left, :good, :good, :right]
+  expect_rules(natures, 50, jobs: each(1, 3), max_names: 4, word: "-f")
 }
 
 // In the first batch a narrowing times out, in the second a hung name hides a pair, in the third

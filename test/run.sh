@@ -52,6 +52,12 @@ expect_text err '4 names in 6 runs: 3 passed, 1 failed, 0 unresolved'
 printf 'found/%s\n' failed passed unresolved | expect_exit 0 "$PROGRAM" cat
 printf '%s.awk\n' b a c d | cmp - out
 
+# A combination is found and reported without the word.
+clash='case " $* " in *" -f 2 "*"-f 4 "*) echo clash; exit 1;; esac; echo ok "$@"'
+seq 4 | expect_exit 1 "$PROGRAM" -r -P 1 --before-each=-f sh -c "$clash" sh
+printf 'ok -f 1 -f 2\nok -f 3 -f 4\n' | cmp - out
+expect_text err 'unresolved (fail together): 2 4'
+
 # The word is passed exactly as it was given, but can't be empty.
 for word in 'x y' ' "*\ ' -- a=b "$(printf '\377\n\376')"; do
   printf 'x y\0p\nq\0' | expect_exit 0 "$PROGRAM" -0 --before-each="$word" printf '[%s]'
