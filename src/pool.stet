@@ -64,7 +64,7 @@ pub data Output { stdout: Spool, stderr: Spool }
 pub data Ended<K> { key: K, status: exec.ExitStatus, output: Output }
 
 // Each run has a key of the caller's, which no other that's still running may share. `outputs` has
-// those that are running, `timers` those of them with a limit, and `ended` those that `next_ended`
+// those that are running, `timers` those of them that started, and `ended` those that `next_ended`
 // has yet to return.
 pub type Pool<K: Key> {
   pub readonly checker: Checker,
@@ -110,8 +110,8 @@ pub fn Pool.start<K: Key + Copy>(edit self, key: K, names: [Name]) {
   }
 
   started = exec.start(exec.any_program(@checker.program, arguments), options)
-  if @checker.limit is some(limit) and started is :started(child) {
-    @timers[key] = Timer.start(child.id(), limit.for_run(names.size))
+  if started is :started(child) {
+    @timers[key] = Timer.start(child.id(), @checker.limit?.for_run(names.size) else forever)
   }
 
   stop = if @checker.limit is none { exec.StopOptions { grace } } else { stop_in_time }
@@ -154,7 +154,7 @@ pub fn Pool.tend_during<K: Key + Copy>(edit self, work: fn()) {
 // Looks after the runs without waiting, since a long series of starts or ends could outlast a
 // limit.
 fn Pool.keep_up<K: Key + Copy>(edit self) {
-  if not @timers.is_empty() { @collect(patience: 0s) }
+  if @checker.limit is not none and not @timers.is_empty() { @collect(patience: 0s) }
 }
 
 // Waits for output, an end or a timer, and keeps all that has come.
@@ -178,11 +178,16 @@ fn Pool.collect<K: Key + Copy>(edit self, patience: Duration = forever) {
   }
 }
 
-// How the command exited is ignored. It may have exited with 0 long ago, and left the work to a
-// process that's only stopped now.
+// The runs have their grace side by side. It doesn't come out of the time for cleanups, which a
+// slow reader may have used up.
 fn Pool.stop_runs<K: Key + Copy>(edit self) {
-  @children.stop_all()
-  for key in @outputs.keys() { @end(key, :canceled) }
+  for key, edit timer in @timers {
+    if timer.interrupt() { @children.stop(key) }
+  }
+
+  tasks.uncanceled(forever, () => {
+    while not @outputs.is_empty() { @collect() }
+  })
 }
 
 fn Pool.end<K: Key + Copy>(edit self, key: K, status: exec.ExitStatus) {

@@ -125,3 +125,36 @@ test "a cancel interrupts only the runs that are within their limits" {
 
   expect statuses.get(0) == :timed_out and statuses.get(1) == :canceled
 }
+
+test "a run that has timed out keeps the rest of its grace at a cancel, and what it prints then" {
+  late = Script { steps: [:sleep(12500ms), :stdout("late"), :sleep(1h)], ignores_signals: true }
+  Exec.register("check", late)
+  var pool = timed_pool()
+  began = Clock.monotonic()
+  pool.start(0, numbers(1))
+  _ = tasks.within(12s, () => {
+    expect pool.next_ended() is some(ended)
+      and ended.status is :timed_out
+      and text_of(ended.output.stdout) == "late"
+  })
+
+  expect 13s <= Clock.monotonic() - began < 13100ms
+  expect Exec.signals.count(signal => signal is :term) == 1
+}
+
+test "the runs get their two seconds side by side, however long ago the cancel was" {
+  Exec.register("check", Script { steps: [:sleep(1h)], ignores_signals: true })
+  var pool = new_pool(3)
+  for key in 0..3 { pool.start(key, numbers(1)) }
+  _ = tasks.within(1s, () => {
+    _ = tasks.uncanceled(1m, () => tasks.sleep(10s))
+    began = Clock.monotonic()
+    for _ in 0..3 {
+      expect pool.next_ended() is some(ended) and ended.status is :canceled
+    }
+
+    expect 2s <= Clock.monotonic() - began < 2100ms
+  })
+
+  expect Exec.signals.count(signal => signal is :term) == 3
+}

@@ -34,13 +34,14 @@ class Culprit:
             time.sleep(0.01)
         time.sleep(0.3)
 
-    def stop(self):
-        self.process.send_signal(signal.SIGTERM)
+    def stop(self, by=signal.SIGTERM):
+        self.signal = by
+        self.process.send_signal(by)
 
     def end(self):
         """Returns the output and the lists passed, failed and unresolved."""
         output, self.report = self.process.communicate(timeout=20)
-        assert self.process.returncode == -signal.SIGTERM, (self.script, self.process.returncode)
+        assert self.process.returncode == -self.signal, (self.script, self.process.returncode)
         lists = ["passed", "failed", "unresolved"]
         return output, [(self.folder / "lists" / name).read_text().split() for name in lists]
 
@@ -61,6 +62,61 @@ def a_run_that_is_cut_short_says_nothing_of_its_names(worker, reaction, code):
     culprit.stop()
     ending = culprit.end()
     assert ending == (b"", [[], [], ["a"]]), (culprit.script, ending)
+
+
+def a_worker_whose_command_has_exited_can_clean_up(by, options):
+    work = "trap 'sleep 0.5; touch cleaned; exit' TERM; touch started; sleep 30 & wait"
+    culprit = Culprit(f"({work}) &", ["a"], options)
+    culprit.wait_for("started")
+    culprit.stop(by)
+    assert culprit.end() == (b"", [[], [], ["a"]]), (by, options)
+    assert (culprit.folder / "cleaned").exists(), (by, options)
+
+
+def is_alive(pid):
+    try:
+        return "zombie" not in Path(f"/proc/{pid}/status").read_text()
+    except OSError:
+        return False
+
+
+def each_group_gets_one_sigterm_and_then_sigkill(worker, is_deaf):
+    """Four runs go side by side. Each has another process that's deaf, and holds neither stream.
+    Cleaning up takes more output than a pipe holds."""
+    reaction = "seq 100000; echo $name >> cleaned" + ("" if is_deaf else "; exit 0")
+    script = f"""
+        name=$1
+        (trap '' TERM; exec sleep 30) &> /dev/null & echo $! >> pids
+        work() {{
+            trap '{reaction}' TERM; echo $BASHPID >> pids; touch started-$name
+            sleep 30 & wait; sleep 30 & wait
+        }}
+        {worker}
+    """
+    culprit = Culprit(script, "abcd", ["-n", "1", "-P", "4"])
+    for name in "abcd":
+        culprit.wait_for(f"started-{name}")
+    began = time.monotonic()
+    culprit.stop()
+    assert culprit.end() == (b"", [[], [], list("abcd")]), script
+    assert (2 if is_deaf else 0) <= time.monotonic() - began < 4, script
+    assert sorted((culprit.folder / "cleaned").read_text().split()) == list("abcd"), script
+    time.sleep(0.3)
+    assert not any(map(is_alive, (culprit.folder / "pids").read_text().split())), script
+
+
+def a_slow_reader_does_not_cost_a_worker_its_grace():
+    script = """
+        case $1 in
+            loud) until [ -e started ]; do sleep 0.01; done; seq 500000; touch printing ;;
+            leaves) (trap 'sleep 0.5; touch cleaned' TERM; touch started; sleep 30 & wait) & ;;
+        esac
+    """
+    culprit = Culprit(script, ["loud", "leaves"], ["-n", "1", "-P", "2"])
+    culprit.wait_for("printing")
+    culprit.stop()
+    culprit.wait_for("cleaned", seconds=3)
+    assert culprit.end()[1] == [["loud"], [], ["leaves"]]
 
 
 def a_signal_waits_for_the_lists_to_be_saved():
@@ -135,6 +191,10 @@ def try_each(test, *choices):
         list(threads.map(lambda case: test(*case), itertools.product(*choices)))
 
 
+# If this script was started with these ignored, as by nohup, the program mustn't inherit that.
+for inherited in [signal.SIGINT, signal.SIGHUP]:
+    signal.signal(inherited, signal.default_int_handler)
+
 a_run_whose_background_job_is_stopped_has_not_passed()
 try_each(
     a_run_that_is_cut_short_says_nothing_of_its_names,
@@ -142,6 +202,17 @@ try_each(
     [":", "trap 'exit 0' TERM", "trap 'exit 1' TERM", "trap '' TERM"],
     [0, 1],
 )
+try_each(
+    a_worker_whose_command_has_exited_can_clean_up,
+    [signal.SIGINT, signal.SIGTERM, signal.SIGHUP],
+    [[], ["-t", "20"]],
+)
+try_each(
+    each_group_gets_one_sigterm_and_then_sigkill,
+    ["work", "(work); :", "(work) > /dev/null; :", "work &"],
+    [False, True],
+)
+a_slow_reader_does_not_cost_a_worker_its_grace()
 a_signal_waits_for_the_lists_to_be_saved()
 a_slow_reader_neither_loses_a_finished_run_nor_keeps_another_going()
 a_reader_of_errors_that_never_reads_does_not_cost_the_lists()

@@ -184,6 +184,19 @@ def a_run_that_has_timed_out_stays_so_at_a_signal(worker):
     assert culprit.end() == (-signal.SIGTERM, b"", [], ["a"], []), worker
 
 
+def a_run_that_has_timed_out_keeps_the_rest_of_its_grace_at_a_signal(worker):
+    """The signal comes a second into the grace, so a fresh one would end 3 after the limit."""
+    reaction = "echo warned; sleep 1; touch halfway; sleep 0.4; echo cleaned up"
+    work = f"trap '{reaction}' TERM; sleep 30 & wait; sleep 30 & wait"
+    culprit = Culprit("-t 1", f"work() {{ {work}; }}; {worker}", ["a"])
+    culprit.wait_for("halfway")
+    signaled = time.monotonic()
+    culprit.process.terminate()
+    assert culprit.end() == (-signal.SIGTERM, b"", [], ["a"], []), worker
+    assert culprit.began + 3 < time.monotonic() < signaled + 2, worker
+    assert b"a: timed out\nwarned\ncleaned up\nculprit: " in culprit.report, culprit.report
+
+
 def each(test, *choices):
     return [(test, *case) for case in itertools.product(*choices)]
 
@@ -204,6 +217,7 @@ cases = [
     ),
     *each(a_run_that_is_over_after_ctrl_z_keeps_its_result),
     *each(a_run_that_has_timed_out_stays_so_at_a_signal, ["work", "work &"]),
+    *each(a_run_that_has_timed_out_keeps_the_rest_of_its_grace_at_a_signal, ["work", "work &"]),
 ]
 with ThreadPoolExecutor(4) as threads:
     list(threads.map(lambda case: case[0](*case[1:]), cases))
