@@ -180,7 +180,7 @@ fn search(all_names: [Name], edit session: Session, edit splitter: Splitter) -> 
   // Every run fits any room that the packed batches do, if it allows for the word before a name.
   claim before exec.start(command, _) {
     command.words().is_empty() or every room: Room {
-      if room.word_cost == (old session.checker).word_cost()
+      if room.word_cost == (old session.checker).added_per_name()
           and every batch in old splitter.packed { fits(batch, all_names, room) } {
         total_cost(raw(command.words()))
           <= total_cost((old session.checker).own_words()) + room.bytes

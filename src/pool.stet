@@ -4,7 +4,7 @@ import exec
 import system
 import tasks
 import ./names { Name }
-import ./packing { total_cost }
+import ./packing { Room, total_cost }
 import ./spool { Spool }
 import ./time_limit { TimeLimit }
 import ./timer { Timer, grace }
@@ -35,14 +35,33 @@ pub spec fn raw(words: [Text]) -> [List<u8>] { words.map(word => system.raw_name
 
 pub spec fn Checker.own_words(self) -> [List<u8>] { raw([@program] + @arguments) }
 
+spec fn by_turns(word: List<u8>, names: [Name]) -> [List<u8>] {
+  // No name is without its word, and nothing else is among them.
+  claim result.size == 2 * names.size
+  claim every at, name in names { result[2 * at] == word and result[2 * at + 1] == name }
+
+  claim total_cost(result) == total_cost(names) + names.size * (word.size + 9)
+
+  last = names.last() else return []
+  by_turns(word, names[..names.size - 1]) + [word, last]
+}
+
 // What a run is given after the command's own words.
 spec fn Checker.words_for(self, names: [Name]) -> [List<u8>] {
+  claim total_cost(result) == total_cost(names) + names.size * @added_per_name()
+
   word = @before_each else return names
-  names.flat_map(name => [system.raw_name_bytes(word), name])
+  by_turns(system.raw_name_bytes(word), names)
 }
 
 // What the word before a name takes of the system's limit.
+pub spec fn Checker.added_per_name(self) -> Int {
+  if @before_each is some(word) { system.raw_name_bytes(word).size + 9 } else { 0 }
+}
+
 pub fn Checker.word_cost(self) -> Size {
+  claim result == @added_per_name()
+
   word = @before_each else return 0
   Size(packing.cost(system.raw_name_bytes(word)))
 }
@@ -95,6 +114,15 @@ pub fn Pool.start<K: Key + Copy>(edit self, key: K, names: [Name]) {
   claim before exec.start(command, _) {
     command.words().is_empty()
       or raw(command.words()) == (old @checker).own_words() + (old @checker).words_for(names)
+  }
+
+  // So it's no larger than the packing allowed for.
+  claim before exec.start(command, _) {
+    command.words().is_empty() or every room: Room {
+      if room.word_cost == (old @checker).added_per_name() and room.holds(names) {
+        total_cost(raw(command.words())) <= total_cost((old @checker).own_words()) + room.bytes
+      }
+    }
   }
 
   // A run can't write to this program's streams by having them as its own.

@@ -72,7 +72,13 @@ pub fn Session.split(edit self, names: [Name], edit splitter: Splitter) {
     while @may_start() and pool.has_room() and splitter.next() is some(batch) {
       invariant exec.start.calls.size == splitter.started() - (old splitter).started()
 
-      pool.start(batch, names[batch.start..batch.end])
+      given = names[batch.start..batch.end]
+      prove identical(pool.checker, old @checker)
+      prove every room: Room {
+        if every packed in old splitter.packed { fits(packed, names, room) } { room.holds(given) }
+      }
+
+      pool.start(batch, given)
     }
 
     ended = pool.next_ended() else return
