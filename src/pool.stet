@@ -137,7 +137,8 @@ pub fn Pool.start<K: Key + Copy>(edit self, key: K, names: [Name]) {
     passes_inherited_fds: true,
   }
 
-  started = exec.start(exec.any_program(@checker.program, arguments), options)
+  // If a signal cut the start short, the command would be killed with no grace.
+  started = as_cleanup(() => exec.start(exec.any_program(@checker.program, arguments), options))
   if started is :started(child) {
     @timers[key] = Timer.start(child.id(), @checker.limit?.for_run(names.size) else forever)
   }

@@ -158,3 +158,15 @@ test "the runs get their two seconds side by side, however long ago the cancel w
 
   expect Exec.signals.count(signal => signal is :term) == 3
 }
+
+test "a run that's starting at a cancel gets its two seconds too" {
+  Exec.register("check", Script { steps: [:sleep(1h)], ignores_signals: true })
+  var pool = new_pool(1)
+  _ = tasks.within(1s, () => {
+    _ = tasks.sleep(2s)
+    began = Clock.monotonic()
+    pool.start(0, numbers(1))
+    expect pool.next_ended() is some(ended) and ended.status is :canceled
+    expect Exec.signals.first() == :term and Clock.monotonic() - began >= 2s
+  })
+}
