@@ -40,7 +40,7 @@
 - After a signal, printing goes on for about 5 seconds. An output that's still unread then is cut off, perhaps in mid-line.
 - A run has /dev/null as its input, its own process group, and the user's variables apart from those that begin with `STET_`. A checker that needs one of those has to be written as `env STET_X=… checker`.
 - A run is over when the command has exited and its standard output has closed. Its errors are read for 200 ms more, and any that a leftover process writes later are dropped without a word.
-- At a signal a run's group gets SIGTERM, and SIGKILL once the run is over, or after 2 seconds. So a leftover process that holds neither stream is killed as soon as the command has gone. A second Ctrl-C kills the runs at once. Ctrl-Z doesn't pause the runs, and `kill -9` ends each command but not what it started.
+- At a signal a run's group gets SIGTERM, and SIGKILL once the run is over, or after 2 seconds. So a leftover process that holds neither stream is killed as soon as the run is over. One that holds only standard error doesn't keep a run going either, so it may get less than 2 seconds. A second Ctrl-C kills the runs at once. Ctrl-Z doesn't pause the runs, and `kill -9` ends each command but not what it started.
 - A number of seconds is digits with at most one point, so `.5` will do, but not `+1`, `1e3` or `1s`. A limit is kept to the microsecond.
 - A run that isn't over at its limit has timed out, however its command exits. Its group gets SIGTERM, and SIGKILL once the run is over, or after 2 seconds. What it prints until then is kept. A process that has left the group isn't signaled, and is waited for no longer than that. One that SIGKILL doesn't end is given up on half a second later.
 - Time spent suspended by Ctrl-Z counts toward a limit, but a run that's then found to be over keeps its own result.

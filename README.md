@@ -40,7 +40,7 @@ Here's a checker that rejects 13, and rejects 600 together with 900:
 - Any other is **unresolved**, and the report says why. That includes the names of a combination.
 - **Standard output** gets the output of each successful run, whole, as the run ends. If one can't be written whole, its names stay passed, the report says whose it was, and they're saved in `unprinted`.
 - **Standard error** gets those runs' errors, all that the isolated or unsplit failures and timeouts printed, and the report.
-- **The exit code** is 0 if every name passed and no run failed or timed out, and otherwise 1. It's 2 for a wrong option, unreadable input, a refused name, a command that can't be run, or lost output or lists. After Ctrl-C, SIGTERM or SIGHUP, it stops the runs, reports, saves the lists and ends by that signal.
+- **The exit code** is 0 if every name passed and no run failed or timed out, and otherwise 1. It's 2 for a wrong option, unreadable input, a refused name, a command that can't be run, or lost output or lists. After Ctrl-C, SIGTERM or SIGHUP, it stops the runs, reports, saves the lists and ends by that signal. A run that isn't over gets SIGTERM and 2 seconds to clean up, even if its command has exited and left a worker holding its standard output.
 
 A bad name or a combination could hide another combination, so what's left of a batch that failed is run together at the end, and narrowed if it fails. If the budget, a signal or other trouble prevents that, those names stay passed, and the report says `passed, but not tried together`. Names from different batches are never tried together, so a combination that spans batches is missed. [NOTES.md](NOTES.md) has the finer rules.
 
@@ -67,16 +67,18 @@ These hold for any names, outcomes and order of runs. The numbers are those of t
 2. **Verdicts.** Given that record, a name is failed exactly if it failed or timed out alone, and passed only if it was in a run that succeeded. A run is recorded as a success only with exit code 0, and a command that didn't start is never a failure. Once names have failed together, narrowing holds on to every one, apart from those outside its combinations once they have passed together, or if just one is left. A name that's held isn't passed.
 3. **Halves that both pass.** The batches picked out for narrowing as such are exactly those that failed with two passing halves, each with all of its names. Each combination is two or more names that were recorded as a failed run.
 4. **Repeats.** Beyond one run for each packed batch, splitting, narrowing and trying the passed names together start the command no more often than the budget allows. That's 1000 by default, and 0 without `--repeatable`, when splitting hands out no name twice. A narrowing's run has only names of its own batch, each once.
-5. **Size.** Every command that's started, with its own arguments and the variables, is at least 10 KB under Linux's limit, as worked out from what was read of the stack's limit and the environment.
-6. **Bytes.** The names are exactly the input's nonempty parts, each once and in order. A run's arguments are the command's own and then its names, byte for byte. The contents of the three lists and `timeouts` have their names byte for byte and in order, and a list in that form reads back as the same names.
+5. **Size.** Every command that's started, with its own arguments, each WORD of `--before-each` and the variables, is at least 10 KB under Linux's limit, as worked out from what was read of the stack's limit and the environment.
+6. **Bytes.** The names are exactly the input's nonempty parts, each once and in order. A run's arguments are the command's own and then its names, byte for byte, with any WORD as in 13. The contents of the three lists and `timeouts` have their names byte for byte and in order, and a list in that form reads back as the same names.
 7. **Output.** Apart from `--help`, standard output is written only after a splitting run has succeeded, and no name is in two of those. No run can write to it directly.
 8. **Dashes.** Without `--allow-dashes`, no run is given a name that starts with a dash.
 9. **Passed together.** Given the record and the verdicts, every packed batch is found that has two or more passed names and no successful run with all of them, along with exactly those names. That's asked once to find the names for the last runs, and again of the final verdicts for the report.
 10. **Lost output.** If a write to standard output fails, the run that was being printed is noted as unprinted.
 11. **The limit.** Given the time, a run's timer does nothing before its limit. That it's given the right time and limit, and that the run is then stopped within 3 seconds, are only tested.
-12. **Timeouts.** Once a timer has signaled a run or asked for it to be stopped, it gives the run's ending as a timeout, however the command exits. A run with that ending is recorded as a timeout, so it passes no name, isn't printed on standard output and leaves a narrowing's findings as they were. Given the record, exactly the names that timed out alone are found, and exactly the batches that timed out with two passing halves.
+12. **Timeouts.** Once a timer has signaled a run or asked for it to be stopped, it gives the run's ending as a timeout, however the command exits, unless a signal interrupted the run first. A run with that ending is recorded as a timeout, so it passes no name, isn't printed on standard output and leaves a narrowing's findings as they were. Given the record, exactly the names that timed out alone are found, and exactly the batches that timed out with two passing halves.
+13. **The word.** Given WORD, a run's arguments are the command's own, and then WORD and a name by turns, with nothing else. Reading WORD from the command line is only tested.
+14. **Grace.** When a run's timer is told of a signal, one that has timed out keeps its ending and its time, and any other ends as interrupted. If that one's command has exited and its standard output is open, the timer sends its group SIGTERM and, given the time, doesn't ask for a stop for 2 seconds. That every timer is told, and the grace of a command that's still running, are only tested.
 
-It's also proved that Ctrl-C, SIGTERM and SIGHUP are being caught when a run starts, when the lists are saved and when the totals are reported. What's done about them is only tested.
+It's also proved that Ctrl-C, SIGTERM and SIGHUP are being caught when a run starts, when the lists are saved and when the totals are reported. Apart from 14, what's done about them is only tested.
 
 The proofs stop at the operating system and at the report. They say what may be run and concluded, and not that the search gets anywhere.
 
@@ -86,12 +88,13 @@ Generated inputs run the whole program against a fake checker, whose runs overla
 
 - That the search runs every batch, and that narrowing ends with a combination that has no name to spare.
 - That the passed names of a batch are run together only when they need it, and that the report names those that weren't.
-- That a run which was stopped is recorded as neither a success nor a failure, even if its command exited with 0.
+- That a run which was stopped is recorded as neither a success nor a failure, even if its command exited with 0, and that nothing in its group is left alive.
 - Reading a limit and working out each run's. That a run which isn't over is stopped in time and ends as its timer says, whatever it leaves behind and however slowly the output is read, and that one found to be over after a suspension keeps its result.
 - That the passed names aren't run together if they've timed out together, and that a timeout brings no advice unless its batch couldn't be split.
 - That each ending and each piece of output is matched with its own run, and that each success is printed whole and once.
 - That a run is noted too if its output was lost before it could be written, and that just the runs which were noted reach the report and `unprinted`.
 - The last steps, which hand the record and the held names to the verdicts, and those to the lists. So too the report, including that it names every batch whose halves both passed, the `combinations` file, and the exit code.
+- That WORD doesn't count toward `--timeout-per-name` or the totals, and isn't in the report or the lists.
 - That one name with a dash in front keeps all the others from running, and leaves the lists as they were.
 - Reading the input, the variables and the stack's limit, and that the limit matches the real kernel's and the batches come close to it.
 - That a command gets the same descriptors, variables and limits as if it were run directly, with the exceptions in NOTES.md.

@@ -95,8 +95,8 @@ pub fn Timer.interrupt(edit self) -> Bool {
     Exec.has_ended(_) returned false or Net.is_open(_) returned false
   }
 
-  // Any other run that's still going gets SIGTERM here, and then 2 seconds.
-  claim if old @stage is :running and not result {
+  // Any other that isn't being stopped gets SIGTERM here, and then 2 seconds.
+  claim if old @stage is :running | :over and not result {
     Exec.signal(_, :term, true) called and last Clock.monotonic() returned now and @due == now + 2s
   }
 
