@@ -61,32 +61,32 @@ A run that isn't over at its limit has timed out, whatever its exit code. Its pr
 
 ## What's proved
 
-These hold for any names, outcomes and order of runs. The numbers are those of the rules in NOTES.md.
+These hold for any names, outcomes and order of runs. The numbers are those of the rules in NOTES.md. *Splitting* is halving a batch that failed or timed out, and *narrowing* is the search for names that only fail together.
 
-1. **One list.** Packing puts each name that fits in exactly one batch, and splitting drops or doubles none. Given the record of the runs, each name is in exactly one list.
-2. **Verdicts.** Given that record, a name is failed exactly if it failed or timed out alone, and passed only if it was in a run that succeeded. A run is recorded as a success only with exit code 0, and a command that didn't start is never a failure. Once names have failed together, narrowing holds on to every one, apart from those outside its combinations once they have passed together, or if just one is left. A name that's held isn't passed.
-3. **Halves that both pass.** The batches picked out for narrowing as such are exactly those that failed with two passing halves, each with all of its names. Each combination is two or more names that were recorded as a failed run.
-4. **Repeats.** Beyond one run for each packed batch, splitting, narrowing and trying the passed names together start the command no more often than the budget allows. That's 1000 by default, and 0 without `--repeatable`, when splitting hands out no name twice. A narrowing's run has only names of its own batch, each once.
+The proofs say what may be run, and what's concluded from the program's record of its runs. The steps on either side are only tested: reading the command line and the input, matching each ending and output with its run, and carrying the results to the saved lists and the report. So is that the search gets anywhere.
+
+1. **One list.** Each name that fits is packed in exactly one batch, and splitting drops or doubles none. Each name is in exactly one list.
+2. **Verdicts.** A name is failed exactly if it failed or timed out alone, and passed only if it was in a run that exited with 0. A command that didn't start is never a failure. A name in a combination isn't passed. The other names that were narrowed with it are passed only once they've passed together, or if just one is left.
+3. **Halves that both pass.** Exactly the batches that failed with two passing halves are picked out as such for narrowing, each with all of its names. A combination is the two or more names of a run that failed.
+4. **Repeats.** Beyond one run for each packed batch, the command is started no more often than the budget allows, which is 1000 by default. Without `--repeatable` it's 0, and no name is run twice. A narrowing's run has only names of its own batch, each once.
 5. **Size.** Every command that's started, with its own arguments, each WORD of `--before-each` and the variables, is at least 10 KB under Linux's limit, as worked out from what was read of the stack's limit and the environment.
-6. **Bytes.** The names are exactly the input's nonempty parts, each once and in order. A run's arguments are the command's own and then its names, byte for byte, with any WORD as in 13. The contents of the three lists and `timeouts` have their names byte for byte and in order, and a list in that form reads back as the same names.
-7. **Output.** Apart from `--help`, standard output is written only after a splitting run has succeeded, and no name is in two of those. No run can write to it directly.
+6. **Bytes.** The names are exactly the input's nonempty parts, each once and in order. They're unchanged, byte for byte, in a run's arguments, the three lists and `timeouts`. A list reads back as the same names, in the same order.
+7. **Output.** Apart from `--help`, standard output is written only after a batch, or a piece split from one, has succeeded, and no name is in two of those successes. No run can write to it directly. That what's written is that run's output, whole and once, is only tested.
 8. **Dashes.** Without `--allow-dashes`, no run is given a name that starts with a dash.
-9. **Passed together.** Given the record and the verdicts, every packed batch is found that has two or more passed names and no successful run with all of them, along with exactly those names. That's asked once to find the names for the last runs, and again of the final verdicts for the report.
+9. **Passed together.** The check for names that weren't tried together finds every packed batch with two or more passed names and no successful run with all of them, and gives exactly those names. That they're then run together, or else reported, is only tested.
 10. **Lost output.** If a write to standard output fails, the run that was being printed is noted as unprinted.
-11. **The limit.** Given the time, a run's timer does nothing before its limit. That it's given the right time and limit, and that the run is then stopped within 3 seconds, are only tested.
-12. **Timeouts.** Once a timer has signaled a run or asked for it to be stopped, it gives the run's ending as a timeout, however the command exits, unless a signal interrupted the run first. A run with that ending is recorded as a timeout, so it passes no name, isn't printed on standard output and leaves a narrowing's findings as they were. Given the record, exactly the names that timed out alone are found, and exactly the batches that timed out with two passing halves.
-13. **The word.** Given WORD, a run's arguments are the command's own, and then WORD and a name by turns, with nothing else. Reading WORD from the command line is only tested.
-14. **Grace.** When a run's timer is told of a signal, one that has timed out keeps its ending and its time, and any other ends as interrupted. If that one's command has exited and its standard output is open, the timer sends its group SIGTERM and, given the time, doesn't ask for a stop for 2 seconds. That every timer is told, and the grace of a command that's still running, are only tested.
+11. **The limit.** Each run has a timer, which doesn't time it out before its limit. That the timer is given the right time and limit, and that the run is then stopped within 3 seconds, are only tested.
+12. **Timeouts.** A timer that has begun to stop a run at its limit calls it a timeout, however the command exits. A timeout passes no name, isn't printed on standard output and is no evidence of a combination. Exactly the names that timed out alone are found, and exactly the batches that timed out with two passing halves. That a run ends as its timer says is only tested.
+13. **The word.** With `--before-each`, a run's arguments are the command's own, and then WORD and a name by turns, with nothing else. Without it, they're the command's own and then the names.
+14. **Grace.** A timer that's told of a signal leaves a run that has timed out as it was, and calls any other interrupted. If that run's command has exited and left its output open, the timer sends the group SIGTERM, and waits 2 seconds before it asks for a stop. That every timer is told, that nothing kills the run sooner, and the grace of a command that's still running, are only tested.
 
-It's also proved that Ctrl-C, SIGTERM and SIGHUP are being caught when a run starts, when the lists are saved and when the totals are reported. Apart from 14, what's done about them is only tested.
-
-The proofs stop at the operating system and at the report. They say what may be run and concluded, and not that the search gets anywhere.
+It's also proved that runs are started, the lists saved and the totals reported only inside the code that catches signals. That it catches Ctrl-C, SIGTERM and SIGHUP, and what's done about them beyond 14, are only tested.
 
 ## What's only tested
 
 Generated inputs run the whole program against a fake checker, whose runs overlap, and the scripts in test/ run the built program.
 
-- That the search runs every batch, and that narrowing ends with a combination that has no name to spare.
+- That the search runs every batch, and that narrowing ends with a combination that has no name to spare. That takes a checker for which adding a name never turns a failure into a success.
 - That the passed names of a batch are run together only when they need it, and that the report names those that weren't.
 - That a run which was stopped is recorded as neither a success nor a failure, even if its command exited with 0, and that nothing in its group is left alive.
 - Reading a limit and working out each run's. That a run which isn't over is stopped in time and ends as its timer says, whatever it leaves behind and however slowly the output is read, and that one found to be over after a suspension keeps its result.
