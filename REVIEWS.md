@@ -1,5 +1,58 @@
 # Reviews
 
+## 2027-01-06, second review, at 50b2d02
+
+The code is as it was in the review below, so that review's three bugs are still open. Tried on the built program, with nothing wrong found apart from what's below:
+- 3,000 random searches with a flaky checker, judged against a log of the runs. Nearly half were ended by a signal at a random moment.
+- Checkers that use the terminal or stop themselves, `tostop`, Ctrl-Z and `bg`, and a terminal that hangs up.
+- Odd surroundings: `nohup`, ignored SIGCHLD, blocked signals, limits on memory and file size, no PATH, a deleted working folder, exported functions, and odd values of TMPDIR.
+- The lists' folder inside the tree that's being checked, reached by links, or swapped during the work, both inside and outside /tmp.
+- The report's quoting, extreme time limits, 80,000 runs, 10,000 combinations, runs of two minutes, and a run's progress while 4 GB of another's output is printed.
+
+### Bugs, worst first
+
+**1. README.md's own example sometimes fails on good files, and blames a file that culprit made.** In a new folder:
+
+    touch a b c
+    for i in $(seq 1000); do
+      find . ! -type d | culprit -r -t 5 --lists found sha256sum 2>&1 > /dev/null | grep 'failed alone'
+    done
+
+- Right: no line is printed and every session exits with 0, since all the user's files can be read and nothing else is changing the folder.
+- Seen: 2% to 10% of the sessions say `failed alone: ./found/tmp-3607408521-…`, save that name in `failed` and exit with 1. No such file is there before or after.
+- It happens with 2,000 files too, and more rarely when `found` is new. With the lists outside the tree, it didn't happen in 1,000 sessions.
+
+**2. A list that's a link out of its folder costs this session's lists, and the last one's `passed`.** In a folder that isn't under /tmp or `$TMPDIR`:
+
+    seq 3 | culprit -l found true
+    mv found/failed failed.txt; ln -s ../failed.txt found/failed
+    seq 3 | culprit -n 1 -l found test 2 -ne
+
+- Right: the lists are saved, as they are when the same commands are run under /tmp. Or else the folder is refused before any run, with the old lists left as they were.
+- Seen: every run is done, the old `passed` is deleted, and no list is saved. The exit code is 2, with `access is denied` and advice to edit package.stet. The report only counts the passed names, so they're recorded nowhere.
+- A folder named `found/timeouts` is also noticed only after the runs, and also costs `passed`.
+- So the example with links in bug 2 of the review below behaves as it says only under /tmp or `$TMPDIR`. Test a fix for either bug elsewhere too.
+
+**3. Narrowing many batches whose failures print a lot runs out of open files, even with one job.**
+
+    ulimit -n 64
+    seq 240 | culprit -r -P 1 -n 4 sh -c '[ $# -lt 4 ] || { head -c 9000000 /dev/zero; exit 1; }' sh 2>&1 | grep -a ^culprit
+
+- Right: 60 combinations and exit code 1, as with 7000000 bytes. NOTES.md says that a low limit on open files just means fewer jobs.
+- Seen: `can't run sh: too many files are open`, exit code 2, and no combination is found. It's the same with a limit of 256 and 1,000 names.
+- With failures just under 8 MiB, memory grows instead: 800 names took 1.5 GB.
+
+### For the owner to decide
+
+All were seen.
+- **A checker that reads only its first name passes the others.** `printf 'ok.sh\nbad.sh\n' | culprit -r bash -n` passes both and exits with 0, though bad.sh has a syntax error. It's the ticket's trouble with awk, but needs `-n 1`, and README.md doesn't warn of it.
+- **Only a dash is refused.** Awk takes the name `x=1.txt` for an assignment, and gcc takes `@b.c` for a file of options, so both pass unread.
+- **Ctrl-Z can get a good name called bad.** A run that prints more than a pipe holds can't finish while culprit is suspended. With `-t 1` and a pause of 1.5 s, `sleep 0.2; seq 100000` is saved in `failed`, while `sleep 0.2; seq 1000` passes.
+- **A failure's only explanation can be dropped.** If a batch fails, both halves pass, and then it passes again or the budget is spent, the exit code is 1 but nothing that the failed run printed is shown.
+- **A checker that can't take so many names leaves them all unresolved.** With `ulimit -n 1024`, `culprit -r paste` on 3,000 good files spends all 1,000 repeats and passes none. It advises a larger budget, where `-n` is the cure.
+- **A wrapper's missing command is blamed on the names.** `seq 4 | culprit -r env nosuch` calls all four failed, for exit code 127.
+- **One run that asks for the terminal stops the whole search,** and what it printed isn't shown. The report comes after advice meant for a programmer, to `use group: :inherit`.
+
 ## 2027-01-06, at 9a080f6
 
 Tried on the built program, with nothing wrong found apart from what's below:
